@@ -1,4 +1,5 @@
 import ./histogram { Histogram, Score, Weight, score_count }
+import ./population { Population, Prices }
 
 // A histogram that is empty but for the given scores.
 pub fn histogram_with(amounts: [(Score, Weight)]) -> Histogram {
@@ -6,3 +7,13 @@ pub fn histogram_with(amounts: [(Score, Weight)]) -> Histogram {
   for (score, amount) in amounts { weights[score] = amount }
   Histogram.of(weights)
 }
+
+// There are 1,000 honest applicants and 20 frauds, at three scores, so sums can be done by hand.
+pub fn small_town() -> Population {
+  Population {
+    honest: histogram_with([(10, 900), (50, 90), (90, 10)]),
+    fraud: histogram_with([(10, 1), (50, 4), (90, 15)]),
+  }
+}
+
+pub const town_prices = Prices { missed_fraud: 1000, lost_customer: 100, review: 10 }

@@ -1,0 +1,43 @@
+// The two cutoffs, and what they decide for each score.
+import ./histogram { Cutoff, Score, score_count }
+
+pub table Decision | label: Str {
+  accept           | "Accept"
+  review           | "Review"
+  decline          | "Decline"
+}
+
+// When the two are equal, nobody is reviewed.
+pub data Cutoffs { review_from: Cutoff, decline_from: Cutoff } where review_from <= decline_from
+
+pub const accept_everyone = Cutoffs { review_from: score_count, decline_from: score_count }
+
+// This is the definition that the counting is held to.
+pub spec fn decision_for(cutoffs: Cutoffs, score: Score) -> Decision {
+  if score >= cutoffs.decline_from { return :decline }
+  if score >= cutoffs.review_from { :review } else { :accept }
+}
+
+// The scores from `low` up to, but not including, `high`.
+pub data Span { low: Cutoff, high: Cutoff } where low <= high
+
+pub fn Cutoffs.span(self, decision: Decision) -> Span {
+  claim every score: Score {
+    (result.low <= score < result.high) == (decision_for(self, score) == decision)
+  }
+
+  match decision {
+    :accept => Span { low: 0, high: @review_from }
+    :review => Span { low: @review_from, high: @decline_from }
+    :decline => Span { low: @decline_from, high: score_count }
+  }
+}
+
+// A cutoff that's moved past the other one pushes it along.
+pub fn Cutoffs.reviewing_from(self, cutoff: Cutoff) -> Cutoffs {
+  Cutoffs { review_from: cutoff, decline_from: max(cutoff, @decline_from) }
+}
+
+pub fn Cutoffs.declining_from(self, cutoff: Cutoff) -> Cutoffs {
+  Cutoffs { review_from: min(cutoff, @review_from), decline_from: cutoff }
+}

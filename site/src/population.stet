@@ -1,0 +1,62 @@
+// A month's applications, and what a pair of cutoffs does to them.
+import ./cutoffs { Cutoffs, Decision, Span }
+import ./histogram { Amount, Histogram }
+
+pub data Population { honest: Histogram, fraud: Histogram }
+
+pub data Counts { honest: Amount, fraud: Amount }
+
+pub fn Counts.total(self) -> Int { @honest + @fraud }
+
+pub fn Population.everyone(self) -> Counts {
+  Counts { honest: @honest.total(), fraud: @fraud.total() }
+}
+
+pub fn Population.within(self, span: Span) -> Counts {
+  Counts {
+    honest: @honest.between(span.low, span.high),
+    fraud: @fraud.between(span.low, span.high),
+  }
+}
+
+// `flagged` is whoever was reviewed or declined. Its frauds are the catches, since a review is
+// taken to find the truth, and its honest applicants are the false alarms.
+pub data Outcome { accepted: Counts, reviewed: Counts, declined: Counts, flagged: Counts }
+
+pub fn Population.outcome(self, cutoffs: Cutoffs) -> Outcome {
+  claim result.accepted.honest + result.flagged.honest == @honest.total()
+  claim result.accepted.fraud + result.flagged.fraud == @fraud.total()
+  claim result.flagged.honest == result.reviewed.honest + result.declined.honest
+  claim result.flagged.fraud == result.reviewed.fraud + result.declined.fraud
+
+  Outcome {
+    accepted: @within(cutoffs.span(:accept)),
+    reviewed: @within(cutoffs.span(:review)),
+    declined: @within(cutoffs.span(:decline)),
+    flagged: @within(Span { low: cutoffs.review_from, high: histogram.score_count }),
+  }
+}
+
+pub fn Outcome.counts(self, decision: Decision) -> Counts {
+  match decision {
+    :accept => @accepted
+    :review => @reviewed
+    :decline => @declined
+  }
+}
+
+pub type Dollars = Int where 0 <= it <= 1_000_000, "Enter whole dollars, from 0 to 1,000,000."
+
+pub data Prices { missed_fraud: Dollars, lost_customer: Dollars, review: Dollars }
+
+pub fn Outcome.cost_of(self, decision: Decision, prices: Prices) -> Int {
+  match decision {
+    :accept => @accepted.fraud * prices.missed_fraud
+    :review => @reviewed.total() * prices.review
+    :decline => @declined.honest * prices.lost_customer
+  }
+}
+
+pub fn Outcome.cost(self, prices: Prices) -> Int {
+  @cost_of(:accept, prices) + @cost_of(:review, prices) + @cost_of(:decline, prices)
+}
