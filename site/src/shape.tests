@@ -40,3 +40,11 @@ test "pulling a peak to where it is changes nothing" (before: Shape) {
     expect shape == before
   }
 }
+
+test "every hump has weight at its center, even with only half of the group" {
+  for center in 0..score_count {
+    for spread in min_spread..=max_spread {
+      expect to_weight(Hump { center, spread }.peak() / 2.0) > 0
+    }
+  }
+}

@@ -1,0 +1,59 @@
+// Everything that the committee can set.
+import ./cheapest { Desk }
+import ./cutoffs { Cutoffs }
+import ./histogram { Amount, rounded_share }
+import ./population { Population, Prices }
+import ./shape { Shape }
+
+pub table Group | label: Str {
+  honest        | "Honest"
+  fraud         | "Fraud"
+}
+
+pub type Applications = Int
+  where 1 <= it <= 10_000_000, "Enter a whole number from 1 to 10,000,000."
+
+// Frauds in every 10,000 applications.
+pub type FraudRate = Int where 1 <= it <= 5000
+
+pub type Reviewers = Int where 0 <= it <= 10_000, "Enter a whole number from 0 to 10,000."
+pub type Caseload = Int where 1 <= it <= 100_000, "Enter a whole number from 1 to 100,000."
+
+// The applications and each reviewer's caseload are for one month.
+pub data Scenario {
+  honest: Shape,
+  fraud: Shape,
+  applications: Applications,
+  fraud_rate: FraudRate,
+  cutoffs: Cutoffs,
+  prices: Prices,
+  reviewers: Reviewers,
+  caseload: Caseload,
+}
+
+pub fn Scenario.shape(self, group: Group) -> edit Shape {
+  match group {
+    :honest => @honest
+    :fraud => @fraud
+  }
+}
+
+pub fn Scenario.frauds(self) -> Amount {
+  claim (result * 10_000 - @applications * @fraud_rate).abs() <= 5000
+
+  rounded_share(@applications, @fraud_rate, 10_000)
+}
+
+// Rarity only comes in here, where it sets how many cases are poured into each shape.
+pub fn Scenario.population(self) -> Population {
+  Population {
+    honest: @honest.weights().scaled_to(@applications - @frauds()),
+    fraud: @fraud.weights().scaled_to(@frauds()),
+  }
+}
+
+pub fn Scenario.desk(self) -> Desk {
+  claim result.capacity == @reviewers * @caseload and result.prices == @prices
+
+  Desk { people: @population(), prices: @prices, capacity: @reviewers * @caseload }
+}
