@@ -1,15 +1,53 @@
+// The page's frame and its shortcuts.
+import icons { Icon }
+import widgets/shortcuts { Command }
+import ./curves
 import ./score_chart { ScoreChart }
+import ./session
+
+type Shortcut = undo | redo
+
+const commands = [
+  Command { id: Shortcut.undo, label: "Undo", keys: "mod+z" },
+  Command { id: Shortcut.redo, label: "Redo", keys: "mod+shift+z" },
+]
+
+var listener = shortcuts.Listener()
+
+fn cancel_drags() { curves.cancel_drag() }
+
+fn press(event: KeyEvent) {
+  if event.key == "Escape" { cancel_drags() }
+  shortcut = @listener.press(event, commands) else return
+  cancel_drags()
+  match shortcut {
+    :undo => session.step_back()
+    :redo => session.step_forward()
+  }
+}
 
 view Page() {
-  <div class="page">
+  <div class="page" on.keydown={press(event)}>
     <header class="masthead">
       <hgroup>
         <h1>"Where to Draw the Cutoff"</h1>
         <p>"You've been told that the fraud score is highly accurate. See what that means."</p>
       </hgroup>
+      <Toolbar/>
     </header>
     <main>
       <ScoreChart/>
     </main>
+  </div>
+}
+
+view Toolbar() {
+  <div class="toolbar">
+    <button class="ghost small" disabled={not session.can_undo} on.click={session.step_back()}>
+      <Icon name={icons.undo_2}/>"Undo"
+    </button>
+    <button class="ghost small" disabled={not session.can_redo} on.click={session.step_forward()}>
+      <Icon name={icons.redo_2}/>"Redo"
+    </button>
   </div>
 }

@@ -1,0 +1,25 @@
+.plot { position: relative; height: clamp(13rem, 27vh, 20rem); user-select: none; touch-action: pan-y }
+.plot svg { display: block; width: 100%; height: 100% }
+path { vector-effect: non-scaling-stroke; stroke-linejoin: round }
+.zone { fill: var(--tone); opacity: 0.07 }
+.zone.review { opacity: 0.18 }
+.area { fill: var(--tone); opacity: 0.2 }
+.line { fill: none; stroke: var(--tone); stroke-width: 2.5 }
+.part { fill: transparent; cursor: move; stroke: var(--tone); stroke-dasharray: 2 4 }
+.true-size { fill: var(--tone); pointer-events: none }
+
+/* Each cutoff is grabbed mostly from its outer side, so both can be reached when they meet. */
+.cutoff { position: absolute; inset-block: 0; width: 18px; cursor: ew-resize; touch-action: none; translate: calc(-1 * var(--line)) }
+.cutoff.review { --line: 13px; --grip: 2px }
+.cutoff.decline { --line: 5px; --grip: 26px }
+.cutoff::before { content: ""; position: absolute; inset-block: 0; left: calc(var(--line) - 1px); border-left: 2px solid var(--tone) }
+.grip {
+  position: absolute; z-index: 1; top: var(--grip); left: var(--line); translate: -50%;
+  display: grid; place-items: center; width: 30px; height: 22px; border-radius: 11px;
+  background: var(--tone); color: var(--sheet);
+}
+
+.peak { position: absolute; z-index: 2; width: 32px; height: 32px; translate: -50% 50%; border-radius: 50%; cursor: move; touch-action: none }
+.peak::before { content: ""; position: absolute; inset: 7px; border: 3px solid var(--tone); border-radius: 50%; background: var(--sheet) }
+.peak:hover::before, .cutoff:hover .grip { box-shadow: 0 0 0 5px color-mix(in srgb, var(--tone) 25%, transparent) }
+.peak span { position: absolute; bottom: 26px; left: 50%; translate: -50%; font-size: 0.8rem; font-weight: 600; white-space: nowrap; color: var(--tone-text); pointer-events: none }

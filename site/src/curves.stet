@@ -1,0 +1,148 @@
+// The drawing in the score chart, whose curves and cutoffs can be dragged.
+import icons { Icon }
+import ./cutoffs { Decision }
+import ./handles { Drag, Handle, Spot }
+import ./plot
+import ./scenario { Group, Scenario }
+import ./session
+import ./shape { Part }
+
+// A handle notes here that it was pressed. The event then bubbles to the plot, which knows where.
+var pressed: Handle? = none
+var drag: Drag? = none
+
+// The share of a group at one score that reaches the top of the chart. Rarity has no say in it.
+live top = @drag?.top else top_for(session.scenario)
+
+fn top_for(scenario: Scenario) -> F64 {
+  var tallest = 0.04
+  for height in scenario.honest.heights() + scenario.fraud.heights() {
+    tallest = max(tallest, height)
+  }
+
+  tallest * 1.2
+}
+
+fn spot_under(event: PointerEvent) -> Spot {
+  Spot { x: 100.0 * event.x / event.width, height: @top * (1.0 - event.y / event.height) }
+}
+
+fn start_drag(event: PointerEvent) {
+  handle = @pressed.take() else return
+  if event.button != 0 or @drag is not none { return }
+  (pressed_at, before) = (spot_under(event), session.scenario)
+  @drag = Drag { handle, pointer_id: event.id, pressed_at, before, top: @top }
+}
+
+fn continue_drag(event: PointerEvent) {
+  if @drag is some(drag) and drag.pointer_id == event.id {
+    session.preview(drag.scenario_at(spot_under(event)))
+  }
+}
+
+fn finish_drag(event: PointerEvent) {
+  if @drag?.pointer_id != event.id { return }
+  @drag = none
+  session.settle()
+}
+
+pub fn cancel_drag() {
+  if @drag.take() is not none { session.cancel() }
+}
+
+pub view Curves() {
+  <div
+    id="plot"
+    class="plot"
+    on.pointerdown={start_drag(event)}
+    on.pointermove={continue_drag(event)}
+    on.pointerup={finish_drag(event)}
+    on.pointercancel={cancel_drag()}
+  >
+    <svg
+      viewBox="0 0 100 100"
+      preserveAspectRatio="none"
+      role="img"
+      aria-label="The scores of honest and fraudulent applications"
+    >
+      for decision in Decision.all {
+        span = session.scenario.cutoffs.span(decision)
+        <rect class="zone {decision.name}" x={span.low} width={span.high - span.low} height="100"/>
+      }
+      for group in Group.all { <Curve group={group}/> }
+      <TrueSize/>
+    </svg>
+    <CutoffLine handle={:review_line} decision={:review}/>
+    <CutoffLine handle={:decline_line} decision={:decline}/>
+    for group in Group.all {
+      for part in session.scenario.shape(group).parts() { <Peak group={group} part={part}/> }
+    }
+  </div>
+}
+
+// An empty `on.pointermove`, here and below, keeps the pointer followed outside the chart.
+view Curve(group: Group) {
+  live shape = session.scenario.shape(group)
+
+  <g class="curve {group.name}">
+    <path class="area" d={plot.area(@shape.heights(), @top)}/>
+    <path class="line" d={plot.line(@shape.heights(), @top)}/>
+    for part in @shape.parts() {
+      <path
+        class="part"
+        d={plot.area(@shape.heights_of(part), @top)}
+        on.pointerdown={@pressed = :peak(group, part)}
+        on.pointermove={}
+      />
+    }
+  </g>
+}
+
+// The fraud curve again, on the same scale of people as the honest one.
+view TrueSize() {
+  live rate = session.scenario.fraud_rate
+  live size = F64(@rate) / F64(10_000 - @rate)
+
+  <path class="true-size fraud" d={plot.area(session.scenario.fraud.heights(), @top / @size)}/>
+}
+
+// The keyboard moves a cutoff by the slider below the chart.
+view CutoffLine(handle: Handle, decision: Decision) {
+  <div
+    class="cutoff {decision.name}"
+    style.left="{handle.spot(session.scenario).x}%"
+    on.pointerdown={@pressed = handle}
+    on.pointermove={}
+  >
+    <span class="grip"><Icon name={icons.chevrons_left_right}/></span>
+  </div>
+}
+
+view Peak(group: Group, part: Part) {
+  live hump = session.scenario.shape(group).hump(part)
+  live spot = Handle.peak(group, part).spot(session.scenario)
+
+  fn nudge(event: KeyEvent) {
+    next = handles.nudged(session.scenario, group, part, event.key) else return
+    event.prevent_default()
+    if @drag is none { session.set(next) }
+  }
+
+  <div
+    class="peak {group.name}"
+    role="slider"
+    tabindex="0"
+    aria-label="{group.label} {part.name} peak"
+    aria-valuemin="0"
+    aria-valuemax="99"
+    aria-valuenow={@hump.center}
+    aria-valuetext="Score {@hump.center}, spread {@hump.spread / 10}.{@hump.spread % 10}"
+    style.left="{@spot.x}%"
+    style.bottom="{100.0 * min(@spot.height / @top, 1.0)}%"
+    on.pointerdown={@pressed = :peak(group, part)}
+    on.pointermove={}
+    on.keydown={nudge(event)}
+  >
+    if part == :main { <span>{group.label}</span> }
+  </div>
+}
