@@ -33,3 +33,7 @@ main { display: grid; gap: 0.9rem; grid-template-columns: minmax(0, 1fr) }
 .swatch { flex: none; width: 0.75rem; height: 0.75rem; border-radius: 3px; background: var(--tone) }
 .swatch.pale { border: 1.5px solid var(--tone); background: color-mix(in srgb, var(--tone) 20%, transparent) }
 .toolbar { display: flex; flex-wrap: wrap; gap: 0.15rem }
+
+#outcomes { --row-background: var(--sheet) }
+#outcomes tbody tr:last-of-type { font-weight: 650 }
+#outcomes > p { margin-top: 0.7rem }

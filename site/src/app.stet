@@ -2,6 +2,8 @@
 import icons { Icon }
 import widgets/shortcuts { Command }
 import ./curves
+import ./figures { Figures }
+import ./outcome_table { OutcomeTable }
 import ./score_chart { ScoreChart }
 import ./session
 
@@ -37,6 +39,8 @@ view Page() {
     </header>
     <main>
       <ScoreChart/>
+      <Figures/>
+      <OutcomeTable/>
     </main>
   </div>
 }

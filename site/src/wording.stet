@@ -3,6 +3,10 @@ import ./cutoffs { Span }
 
 pub fn dollars(amount: Int) -> Text { "${amount.with_commas()}" }
 
+pub fn count(number: Int, noun: Str) -> Text {
+  if number == 1 { "1 {noun}" } else { "{number.with_commas()} {noun}s" }
+}
+
 // A share is only called 0% or 100% if it's exactly that.
 pub fn percent(part: Int, whole: Int) -> Text {
   if whole == 0 { return "–" }

@@ -1,0 +1,31 @@
+// The figures in the page tests were worked out separately, from the formula for a bell curve.
+import test_tabs { css, open_tab }
+
+with test_tabs
+
+test "the outcome table has every application" {
+  tab = open_tab("/")
+  expect tab.texts(css("#outcomes td")).chunks(6).map(row => row.join(" ")) == [
+    "Accept 0–51 93,831 114 93,945 $285,000",
+    "Review 52–59 4,082 181 4,263 $106,575",
+    "Decline 60–99 1,087 705 1,792 $326,100",
+    "All 0–99 99,000 1,000 100,000 $717,675",
+  ]
+}
+
+test "the figures give the catches, the false alarms, the workload and the cost" {
+  tab = open_tab("/")
+  expect tab.texts(css("#caught dd")) == ["886", "88.6% of 1,000 frauds"]
+  expect tab.texts(css("#false-alarms dd")) == ["5,169", "5.2% of honest applicants"]
+  expect tab.texts(css("#workload dd")) == ["4,263", "The staff can handle 4,800"]
+  expect tab.texts(css("#cost dd")) == ["$717,675", "$2,500,000 if all are accepted"]
+}
+
+test "more reviews than the staff can do are called out" {
+  tab = open_tab("/")
+  expect tab.count(css("#outcomes .alert")) == 0
+  tab.type("Review from", "0")
+  tab.type("Decline from", "100")
+  expect tab.texts(css("#workload dd")) == ["100,000", "95,200 over the staff's 4,800"]
+  expect tab.count(css("#outcomes .alert")) == 1
+}
