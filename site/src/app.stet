@@ -1,6 +1,8 @@
 // The page's frame and its shortcuts.
 import icons { Icon }
 import widgets/shortcuts { Command }
+import widgets/toasts
+import ./assumptions { Assumptions }
 import ./curves
 import ./figures { Figures }
 import ./outcome_table { OutcomeTable }
@@ -40,8 +42,10 @@ view Page() {
     <main>
       <ScoreChart/>
       <Figures/>
+      <Assumptions/>
       <OutcomeTable/>
     </main>
+    <toasts.ToastList/>
   </div>
 }
 

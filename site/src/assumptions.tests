@@ -1,0 +1,60 @@
+import test_tabs { BrowserTab, css, open_tab }
+
+with test_tabs
+
+fn fill_in(tab: BrowserTab, label: Str, text: Str) {
+  tab.type(label, text)
+  tab.press("enter")
+}
+
+fn totals(tab: BrowserTab) -> Text { tab.texts(css("#outcomes td"))[20..23].join(" ") }
+
+fn outlines(tab: BrowserTab) -> List<Text?> {
+  Group.all.map(group => tab.attribute(css(".curve.{group.name} .line"), "d"))
+}
+
+test "rarity changes the counts, and neither curve" {
+  tab = open_tab("/")
+  tab.type("Fraud in disguise", "20")
+  before = outlines(tab)
+  for stop in 0..rarity.stops.size {
+    tab.type("How common fraud is", "{stop}")
+    expect outlines(tab) == before
+  }
+
+  expect totals(tab) == "50,000 50,000 100,000"
+  expect tab.is_visible("1 in 2")
+}
+
+test "a typed rate and an awkward number of applications still add up" {
+  tab = open_tab("/")
+  fill_in(tab, "Fraud rate, %", "0.37")
+  fill_in(tab, "Applications a month", "12347")
+  expect totals(tab) == "12,301 46 12,347"
+}
+
+test "each price and the staff's size go where they belong" {
+  tab = open_tab("/")
+  fill_in(tab, "A missed fraud", "1000")
+  fill_in(tab, "A lost customer", "70")
+  fill_in(tab, "A review", "3")
+  fill_in(tab, "Reviewers", "20")
+  fill_in(tab, "Monthly cases each", "350")
+  expect tab.texts(css("#cost .amount")) == ["$202,879"]
+  expect tab.is_visible("That's 7,000 reviews a month.")
+}
+
+test "an entry that makes no sense changes nothing" {
+  tab = open_tab("/")
+  label = each("Fraud rate, %", "Applications a month", "Reviewers", "A review")
+  fill_in(tab, label, each("", "lots", "-1", "99999999999"))
+  expect tab.is_disabled("Undo") and totals(tab) == "99,000 1,000 100,000"
+}
+
+test "a second hump gets a peak of its own" {
+  tab = open_tab("/")
+  expect tab.count(css(".peak")) == 2
+  tab.type("Unusual honest people", "10")
+  expect tab.count(css(".peak")) == 3
+  expect tab.attribute("Honest second peak", "aria-valuenow") == "88"
+}
