@@ -37,3 +37,26 @@ main { display: grid; gap: 0.9rem; grid-template-columns: minmax(0, 1fr) }
 #outcomes { --row-background: var(--sheet) }
 #outcomes tbody tr:last-of-type { font-weight: 650 }
 #outcomes > p { margin-top: 0.7rem }
+
+/* A square drawing, with an axis up its left side and another along its foot. */
+.square { display: grid; grid-template-columns: auto minmax(0, 1fr); gap: 0.3rem 0.45rem; max-width: 24rem; margin: 0 auto 0.5rem }
+.square svg { width: 100%; overflow: visible }
+.square :is(.up, .along) { display: flex; justify-content: space-between; font-size: 0.75rem; color: var(--muted-foreground) }
+.square .up { writing-mode: vertical-rl; rotate: 180deg }
+.square .along { grid-column: 2 }
+
+@media (width >= 56rem) {
+  main { grid-template-columns: minmax(0, 1fr) 19.5rem }
+  main > * { grid-column: -3 / -1 }
+  #scores { grid-column: -3 }
+  #tradeoff { grid-column: -2; grid-row: 2 }
+}
+
+@media (width >= 78rem) {
+  main { grid-template-columns: 16.5rem minmax(0, 1fr) 19.5rem }
+  main > aside { grid-column: 1; grid-row: 1 / span 6; align-self: start }
+}
+
+@media (width >= 78rem) and (height >= 44rem) {
+  main > aside { position: sticky; top: 0.9rem }
+}

@@ -2,6 +2,8 @@
 import icons { Icon }
 import widgets/shortcuts { Command }
 import widgets/toasts
+import ./tradeoff_chart { TradeoffChart }
+import ./verdict { Verdict }
 import ./assumptions { Assumptions }
 import ./curves
 import ./figures { Figures }
@@ -40,9 +42,11 @@ view Page() {
       <Toolbar/>
     </header>
     <main>
+      <Verdict/>
       <ScoreChart/>
       <Figures/>
       <Assumptions/>
+      <TradeoffChart/>
       <OutcomeTable/>
     </main>
     <toasts.ToastList/>

@@ -29,3 +29,13 @@ test "more reviews than the staff can do are called out" {
   expect tab.texts(css("#workload dd")) == ["100,000", "95,200 over the staff's 4,800"]
   expect tab.count(css("#outcomes .alert")) == 1
 }
+
+test "the verdict sets the accuracy beside the false alarms, if there are any" {
+  tab = open_tab("/")
+  accuracy = "The score is “97.7% accurate”"
+  expect tab.texts(css(".lead")) == [accuracy, "85.4% of its alarms are honest people"]
+  expect tab.count(css(".dots .fraud")) == 15
+  tab.type("Decline from", "100")
+  tab.type("Review from", "100")
+  expect tab.texts(css(".lead")) == [accuracy, "These cutoffs raise no alarms"]
+}

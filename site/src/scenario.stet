@@ -44,6 +44,11 @@ pub fn Scenario.frauds(self) -> Amount {
   rounded_share(@applications, @fraud_rate, 10_000)
 }
 
+// The two shapes, as if there were about a million people in each.
+pub fn Scenario.weights(self) -> Population {
+  Population { honest: @honest.weights(), fraud: @fraud.weights() }
+}
+
 // Rarity only comes in here, where it sets how many cases are poured into each shape.
 pub fn Scenario.population(self) -> Population {
   Population {

@@ -10,6 +10,7 @@ pub var scenario = stories.opening
 pub var settled = stories.opening
 var history = History<Scenario>.new()
 
+pub live weights = @scenario.weights()
 pub live desk = @scenario.desk()
 pub live everyone = @desk.people.everyone()
 pub live outcome = @desk.people.outcome(@scenario.cutoffs)
