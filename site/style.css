@@ -9,6 +9,7 @@
 }
 
 body { background: var(--paper); font-variant-numeric: tabular-nums }
+p { margin: 0 }
 
 /* Each group and each decision has one color, wherever it appears. */
 .honest { --tone: light-dark(#2b72b8, #62a7ea); --tone-text: light-dark(#1f5f9e, #84bcf2) }
@@ -25,7 +26,7 @@ main { display: grid; gap: 0.9rem; grid-template-columns: minmax(0, 1fr) }
 
 .panel { min-width: 0; padding: 1rem; background: var(--sheet); border: 1px solid var(--border); border-radius: 0.75rem }
 .panel > header { display: flex; flex-wrap: wrap; gap: 0.2rem 1rem; align-items: baseline; justify-content: space-between; margin-bottom: 0.7rem }
-.panel h2 { font-size: 1.15rem }
+.panel h2 { font-family: var(--font-heading); font-size: 1.25rem }
 .hint { font-size: 0.8rem; color: var(--muted-foreground) }
 
 .legend { display: flex; flex-wrap: wrap; gap: 0.15rem 0.8rem; margin: 0; padding: 0; list-style: none; font-size: 0.78rem }
