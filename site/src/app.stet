@@ -4,6 +4,7 @@ import widgets/shortcuts { Command }
 import widgets/toasts
 import ./tradeoff_chart { TradeoffChart }
 import ./verdict { Verdict }
+import ./advice { Advice }
 import ./assumptions { Assumptions }
 import ./curves
 import ./figures { Figures }
@@ -47,6 +48,7 @@ view Page() {
       <Figures/>
       <Assumptions/>
       <TradeoffChart/>
+      <Advice/>
       <OutcomeTable/>
     </main>
     <toasts.ToastList/>

@@ -1,11 +1,7 @@
 import test_tabs { BrowserTab, css, open_tab }
+import ./helpers { fill_in }
 
 with test_tabs
-
-fn fill_in(tab: BrowserTab, label: Str, text: Str) {
-  tab.type(label, text)
-  tab.press("enter")
-}
 
 fn totals(tab: BrowserTab) -> Text { tab.texts(css("#outcomes td"))[20..23].join(" ") }
 

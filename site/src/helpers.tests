@@ -1,3 +1,4 @@
+import test_tabs { BrowserTab }
 import ./histogram { Histogram, Score, Weight, score_count }
 import ./population { Population, Prices }
 
@@ -17,3 +18,8 @@ pub fn small_town() -> Population {
 }
 
 pub const town_prices = Prices { missed_fraud: 1000, lost_customer: 100, review: 10 }
+
+pub fn fill_in(tab: BrowserTab, label: Str, text: Str) {
+  tab.type(label, text)
+  tab.press("enter")
+}

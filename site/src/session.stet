@@ -14,6 +14,7 @@ pub live weights = @scenario.weights()
 pub live desk = @scenario.desk()
 pub live everyone = @desk.people.everyone()
 pub live outcome = @desk.people.outcome(@scenario.cutoffs)
+pub live advised = @desk.cheapest()
 pub live can_undo = @history.can_undo()
 pub live can_redo = @history.can_redo()
 
