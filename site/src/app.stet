@@ -2,6 +2,7 @@
 import icons { Icon }
 import widgets/shortcuts { Command }
 import widgets/toasts
+import ./warnings { Warnings }
 import ./tradeoff_chart { TradeoffChart }
 import ./verdict { Verdict }
 import ./advice { Advice }
@@ -50,6 +51,7 @@ view Page() {
       <TradeoffChart/>
       <Advice/>
       <OutcomeTable/>
+      <Warnings/>
     </main>
     <toasts.ToastList/>
   </div>

@@ -4,6 +4,7 @@ import ./curves { Curves }
 import ./cutoffs { Cutoffs, Decision }
 import ./histogram { score_count }
 import ./session
+import ./warnings { RiskStrip }
 import ./wording
 
 pub view ScoreChart() {
@@ -28,6 +29,7 @@ pub view ScoreChart() {
       for score in 0..score_count by 10 { <span style.left="{F64(score) + 0.5}%">"{score}"</span> }
       <span style.left="99.5%">"99"</span>
     </div>
+    <div class="lanes"><RiskStrip/></div>
   </section>
 }
 

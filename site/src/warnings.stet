@@ -1,0 +1,91 @@
+// The misleading ranges, marked under the score chart and explained in a list.
+import ./misleading { Flag }
+import ./session
+import ./wording { percent, scores }
+
+live flags = misleading.flags(session.weights, session.desk.people)
+
+table title(flag: Flag) -> Str {
+  :mostly_honest(_) => "Mostly honest"
+  :backwards(_, _)  => "Runs backwards"
+}
+
+// A column for each score, split between the frauds and the honest, with the flags below.
+pub view RiskStrip() {
+  live chances = misleading.fraud_chances(session.weights, session.desk.people)
+
+  <p class="hint">"Who really has each score, given how rare fraud is"</p>
+  <svg
+    id="risk"
+    viewBox="0 0 100 1"
+    preserveAspectRatio="none"
+    role="img"
+    aria-label="The chance of fraud at each score"
+  >
+    for score, known in @chances key score {
+      if known is some(chance) {
+        <rect class="honest" x={score} width="0.85" height={1.0 - chance}/>
+        <rect class="fraud" x={score} y={1.0 - chance} width="0.85" height={chance}/>
+      }
+    }
+  </svg>
+  <div class="marks">
+    for i, flag in @flags key i {
+      span = flag.span()
+      <a
+        href="#warnings"
+        class="mark"
+        class.backwards={flag is :backwards(_, _)}
+        style.left="{span.low}%"
+        style.width="{span.high - span.low}%"
+      >
+        "⚠ {title(flag)}"
+      </a>
+    }
+  </div>
+}
+
+pub view Warnings() {
+  <section class="panel" id="warnings">
+    <header><h2>"Score ranges that mislead"</h2></header>
+    if @flags.is_empty() {
+      <p class="hint">
+        "None stands out. Make fraud rarer, or add a second hump, to see one appear."
+      </p>
+    }
+    <ul>
+      for i, flag in @flags key i {
+        <li class.backwards={flag is :backwards(_, _)}>
+          <h3>"{title(flag)}: {scores(flag.span())}"</h3>
+          <Explanation flag={flag}/>
+        </li>
+      }
+    </ul>
+  </section>
+}
+
+view Explanation(flag: Flag) {
+  live people = session.desk.people
+
+  match flag {
+    :mostly_honest(span) => {
+      counts = @people.within(span)
+      <p>
+        "Fraud's curve is the taller one here, so these scores look guilty. But "
+        <b>"{counts.honest.with_commas()} of {counts.total().with_commas()}"</b>
+        " applicants in this range are honest, which is "
+        <b>{percent(counts.honest, counts.total())}</b>"."
+      </p>
+    }
+    :backwards(lower, higher) => {
+      (below, above) = (@people.within(lower), @people.within(higher))
+      <p>
+        "Fraud is "
+        <b>"{percent(below.fraud, below.total())} at {scores(lower)}"</b>
+        ", and falls to "
+        <b>"{percent(above.fraud, above.total())} at {scores(higher)}"</b>
+        ". The higher scores are the safer ones, and no cutoff can make use of that."
+      </p>
+    }
+  }
+}
