@@ -26,4 +26,4 @@ These are proved, in site/src/promises.stet:
 The proofs take a curve's weights as given. That those are a bell curve, and are never all zero, is only tested. So are the flags, the accuracy, the breaking of ties, dragging, undo, and what the page draws and says.
 
 ## Stet's parts
-The page uses the look, data_table, range_slider, shortcuts, toasts, icons and undo. It leaves out tooltips, since a committee at a projector needs the explanations in sight, and tabs, since a story fills in the fields and has no panel of its own. There's no part for charts, so they are SVG.
+The page uses the look, data_table, range_slider, shortcuts, toasts, icons and undo. It leaves out tooltips, since a committee at a projector needs the explanations in sight. There's no part for charts, so they are SVG.
