@@ -39,6 +39,8 @@ pub fn Desk.quote(self, cutoffs: Cutoffs) -> Quote {
 // Tries all 5,151 pairs. There's always an answer, since equal cutoffs need no reviews. Among pairs
 // that cost the same, it takes the one with the fewest reviews, and then the highest cutoffs.
 pub fn Desk.cheapest(self) -> Quote {
+  claim never panics
+  claim terminates
   claim @fits(result.cutoffs.review_from, result.cutoffs.decline_from)
   claim result.cost == @cost(result.cutoffs.review_from, result.cutoffs.decline_from)
   claim every low: Cutoff {

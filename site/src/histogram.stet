@@ -25,6 +25,7 @@ pub type Weight = Int where 0 <= it <= max_weight
 pub fn Histogram.of(weights: [Weight]) -> Histogram {
   require weights.size == score_count
   claim every score: Score { result.at(score) == weights[score] }
+  claim every cutoff: Cutoff { result.below(cutoff) == weights[..cutoff].sum() }
 
   var totals: List<Amount> = [0]
   for score, weight in weights { totals.push(totals[score] + weight) }

@@ -1,19 +1,16 @@
 // The three rules of SPEC.md, each proved for every scenario that the page can hold.
-//
-// They say `returns` because the prover isn't told that a bell curve, which is worked out in
-// floating point, has some weight. shape.tests tries that for every hump there is.
+// `Scenario.desk` and `Desk.cheapest` claim never to panic, so no scenario is left out.
 import ./cheapest { Desk }
 import ./cutoffs { Cutoffs }
 import ./histogram { has_shape }
 import ./scenario { FraudRate, Scenario }
 
 pub proof fn counts_total_the_applications(scenario: Scenario, cutoffs: Cutoffs) {
-  claim if scenario.desk() returns desk {
-    outcome = desk.people.outcome(cutoffs)
-    everyone = outcome.accepted.total() + outcome.reviewed.total() + outcome.declined.total()
-    frauds = outcome.accepted.fraud + outcome.reviewed.fraud + outcome.declined.fraud
-    everyone == scenario.applications and frauds == scenario.frauds()
-  }
+  spec outcome = scenario.desk().people.outcome(cutoffs)
+  claim outcome.accepted.total() + outcome.reviewed.total() + outcome.declined.total()
+    == scenario.applications
+  claim outcome.accepted.fraud + outcome.reviewed.fraud + outcome.declined.fraud
+    == scenario.frauds()
 }
 
 // This one is in terms of the outcomes that the page shows, for the advice and for any rival.
@@ -33,9 +30,7 @@ pub proof fn no_pair_that_fits_is_cheaper(desk: Desk, other: Cutoffs) {
 
 // At any other rate, the whole cases still follow the very same two shapes.
 pub proof fn rarity_changes_neither_shape(scenario: Scenario, fraud_rate: FraudRate) {
-  spec changed = Scenario { ..scenario, fraud_rate }
-  claim if changed.desk() returns desk {
-    has_shape(desk.people.honest, scenario.honest.weights())
-      and has_shape(desk.people.fraud, scenario.fraud.weights())
-  }
+  spec people = Scenario { ..scenario, fraud_rate }.desk().people
+  claim has_shape(people.honest, scenario.honest.weights())
+  claim has_shape(people.fraud, scenario.fraud.weights())
 }

@@ -58,6 +58,8 @@ pub fn Scenario.population(self) -> Population {
 }
 
 pub fn Scenario.desk(self) -> Desk {
+  claim never panics
+  claim terminates
   claim result.capacity == @reviewers * @caseload and result.prices == @prices
 
   Desk { people: @population(), prices: @prices, capacity: @reviewers * @caseload }

@@ -61,7 +61,16 @@ pub fn Shape.heights(self) -> List<F64> {
 }
 
 // The heights in millionths. Every count is worked out from these, in whole numbers.
-pub fn Shape.weights(self) -> Histogram { Histogram.of(@heights().map(to_weight)) }
+pub fn Shape.weights(self) -> Histogram {
+  claim result.total() > 0
+
+  var weights = @heights().map(to_weight)
+
+  // A center always weighs far more than this, as shape.tests shows for every hump. The prover
+  // can't follow `exp`, so this is how it knows that there's some weight to share the cases out by.
+  weights[@main.center] = max(weights[@main.center], 1)
+  Histogram.of(weights)
+}
 
 fn to_weight(height: F64) -> Weight {
   (height * F64(max_weight)).round().to_int_clamped(0, max_weight)
