@@ -1,11 +1,12 @@
 // The figures in the page tests were worked out separately, from the formula for a bell curve.
 import test_tabs { css, open_tab }
+import ./helpers { table_rows }
 
 with test_tabs
 
 test "the outcome table has every application" {
   tab = open_tab("/")
-  expect tab.texts(css("#outcomes td")).chunks(6).map(row => row.join(" ")) == [
+  expect table_rows(tab) == [
     "Accept 0–51 93,831 114 93,945 $285,000",
     "Review 52–59 4,082 181 4,263 $106,575",
     "Decline 60–99 1,087 705 1,792 $326,100",

@@ -1,4 +1,4 @@
-import test_tabs { BrowserTab }
+import test_tabs { BrowserTab, css }
 import ./histogram { Histogram, Score, Weight, score_count }
 import ./population { Population, Prices }
 
@@ -22,4 +22,8 @@ pub const town_prices = Prices { missed_fraud: 1000, lost_customer: 100, review:
 pub fn fill_in(tab: BrowserTab, label: Str, text: Str) {
   tab.type(label, text)
   tab.press("enter")
+}
+
+pub fn table_rows(tab: BrowserTab) -> List<Text> {
+  tab.texts(css("#outcomes td")).chunks(6).map(row => row.join(" "))
 }

@@ -1,6 +1,6 @@
 // A month's applications, and what a pair of cutoffs does to them.
-import ./cutoffs { Cutoffs, Decision, Span }
-import ./histogram { Amount, Histogram }
+import ./cutoffs { Cutoffs, Decision, Span, decision_for }
+import ./histogram { Amount, Cutoff, Histogram, score_count }
 
 pub data Population { honest: Histogram, fraud: Histogram }
 
@@ -23,6 +23,39 @@ pub fn Population.within(self, span: Span) -> Counts {
 // taken to find the truth, and its honest applicants are the false alarms.
 pub data Outcome { accepted: Counts, reviewed: Counts, declined: Counts, flagged: Counts }
 
+// The cases that get a decision, counted one score at a time.
+pub spec fn cases_given(cases: Histogram, cutoffs: Cutoffs, decision: Decision) -> Int {
+  given_below(cases, cutoffs, decision, score_count)
+}
+
+spec fn given_below(cases: Histogram, cutoffs: Cutoffs, decision: Decision, end: Cutoff) -> Int {
+  range_list(0, end).sum(score => {
+    if decision_for(cutoffs, score) == decision { cases.at(score) } else { 0 }
+  })
+}
+
+proof fn a_span_holds_its_cases(
+  cases: Histogram,
+  cutoffs: Cutoffs,
+  decision: Decision,
+  end: Cutoff,
+) {
+  spec span = cutoffs.span(decision)
+  claim given_below(cases, cutoffs, decision, end)
+    == cases.below(min(span.high, end)) - cases.below(min(span.low, end))
+
+  if end > 0 { a_span_holds_its_cases(cases, cutoffs, decision, end - 1) }
+}
+
+pub proof fn outcome_counts_each_score(people: Population, cutoffs: Cutoffs, decision: Decision) {
+  spec counts = people.outcome(cutoffs).counts(decision)
+  claim counts.honest == cases_given(people.honest, cutoffs, decision)
+  claim counts.fraud == cases_given(people.fraud, cutoffs, decision)
+
+  a_span_holds_its_cases(people.honest, cutoffs, decision, score_count)
+  a_span_holds_its_cases(people.fraud, cutoffs, decision, score_count)
+}
+
 pub fn Population.outcome(self, cutoffs: Cutoffs) -> Outcome {
   claim result.accepted.honest + result.flagged.honest == @honest.total()
   claim result.accepted.fraud + result.flagged.fraud == @fraud.total()
@@ -33,7 +66,7 @@ pub fn Population.outcome(self, cutoffs: Cutoffs) -> Outcome {
     accepted: @within(cutoffs.span(:accept)),
     reviewed: @within(cutoffs.span(:review)),
     declined: @within(cutoffs.span(:decline)),
-    flagged: @within(Span { low: cutoffs.review_from, high: histogram.score_count }),
+    flagged: @within(Span { low: cutoffs.review_from, high: score_count }),
   }
 }
 

@@ -1,8 +1,10 @@
 // The three rules of SPEC.md, each proved for every scenario that the page can hold.
 // `Scenario.desk` and `Desk.cheapest` claim never to panic, so no scenario is left out.
 import ./cheapest { Desk }
-import ./cutoffs { Cutoffs }
-import ./histogram { has_shape }
+import ./cutoffs { Cutoffs, Decision }
+import ./histogram { Histogram, has_shape }
+import ./outcome_rows { outcome_rows }
+import ./population { cases_given, outcome_counts_each_score }
 import ./scenario { FraudRate, Scenario }
 
 pub proof fn counts_total_the_applications(scenario: Scenario, cutoffs: Cutoffs) {
@@ -11,6 +13,39 @@ pub proof fn counts_total_the_applications(scenario: Scenario, cutoffs: Cutoffs)
     == scenario.applications
   claim outcome.accepted.fraud + outcome.reviewed.fraud + outcome.declined.fraud
     == scenario.frauds()
+}
+
+// Each row of the table shows just the cases that get its decision.
+pub proof fn rows_show_their_own_cases(desk: Desk, cutoffs: Cutoffs, decision: Decision) {
+  spec row = outcome_rows(desk, cutoffs)[Int(decision)]
+  claim row.decision == decision.label
+  claim row.shows(
+    cases_given(desk.people.honest, cutoffs, decision),
+    cases_given(desk.people.fraud, cutoffs, decision),
+  )
+
+  outcome_counts_each_score(desk.people, cutoffs, decision)
+}
+
+spec fn column_sum(cases: Histogram, cutoffs: Cutoffs) -> Int {
+  cases_given(cases, cutoffs, :accept)
+    + cases_given(cases, cutoffs, :review)
+    + cases_given(cases, cutoffs, :decline)
+}
+
+// Those rows add up to the last one, whose total is the applications.
+pub proof fn the_table_totals_the_applications(scenario: Scenario) {
+  spec people = scenario.desk().people
+  spec rows = outcome_rows(scenario.desk(), scenario.cutoffs)
+  spec honest = column_sum(people.honest, scenario.cutoffs)
+  spec fraud = column_sum(people.fraud, scenario.cutoffs)
+  claim rows.size == 4 and rows[3].decision == "All" and rows[3].shows(honest, fraud)
+  claim honest + fraud == scenario.applications and fraud == scenario.frauds()
+
+  outcome_counts_each_score(people, scenario.cutoffs, :accept)
+  outcome_counts_each_score(people, scenario.cutoffs, :review)
+  outcome_counts_each_score(people, scenario.cutoffs, :decline)
+  prove honest == people.honest.total() and fraud == people.fraud.total()
 }
 
 // This one is in terms of the outcomes that the page shows, for the advice and for any rival.

@@ -1,0 +1,47 @@
+import test_tabs { open_tab }
+import ./helpers { fill_in, table_rows }
+
+with test_tabs
+
+test "the rows add up with second humps, an awkward rate and other cutoffs" {
+  tab = open_tab("/")
+  tab.type("Unusual honest people", "6")
+  tab.type("Fraud in disguise", "25")
+  fill_in(tab, "Fraud rate, %", "0.37")
+  fill_in(tab, "Applications a month", "12347")
+  tab.type("Decline from", "80")
+  tab.type("Review from", "45")
+  expect table_rows(tab) == [
+    "Accept 0–44 9,838 13 9,851 $32,500",
+    "Review 45–79 1,737 29 1,766 $44,150",
+    "Decline 80–99 726 4 730 $217,800",
+    "All 0–99 12,301 46 12,347 $294,450",
+  ]
+}
+
+test "a single application is in just one row, and an empty range still has a row" {
+  tab = open_tab("/")
+  fill_in(tab, "Applications a month", "1")
+  tab.type("Review from", "0")
+  tab.type("Decline from", "0")
+  expect table_rows(tab) == [
+    "Accept none 0 0 0 $0",
+    "Review none 0 0 0 $0",
+    "Decline 0–99 1 0 1 $300",
+    "All 0–99 1 0 1 $300",
+  ]
+}
+
+// These costs are far past what 32 bits hold.
+test "the largest entries are counted and priced exactly" {
+  tab = open_tab("/")
+  fill_in(tab, "Applications a month", "10000000")
+  fill_in(tab, "Fraud rate, %", "50")
+  for label in ["A missed fraud", "A lost customer", "A review"] { fill_in(tab, label, "1000000") }
+  expect table_rows(tab) == [
+    "Accept 0–51 4,738,961 568,441 5,307,402 $568,441,000,000",
+    "Review 52–59 206,134 905,252 1,111,386 $1,111,386,000,000",
+    "Decline 60–99 54,905 3,526,307 3,581,212 $54,905,000,000",
+    "All 0–99 5,000,000 5,000,000 10,000,000 $1,734,732,000,000",
+  ]
+}
