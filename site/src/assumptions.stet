@@ -1,36 +1,10 @@
 // The fields for everything that isn't dragged.
 import widgets/toasts
-import ./population { Dollars }
+import ./entry { Entry, with_entry }
 import ./rarity
-import ./scenario { Applications, Caseload, FraudRate, Group, Reviewers, Scenario }
+import ./scenario { Group, Scenario }
 import ./session
-import ./shape { SecondPercent }
 import ./wording
-
-type Entry =
-  | fraud_rate(FraudRate)
-  | applications(Applications)
-  | second_hump(group: Group, percent: SecondPercent)
-  | reviewers(Reviewers)
-  | caseload(Caseload)
-  | missed_fraud(Dollars)
-  | lost_customer(Dollars)
-  | review(Dollars)
-
-fn with_entry(take scenario: Scenario, entry: Entry) -> Scenario {
-  match entry {
-    :fraud_rate(rate) => scenario.fraud_rate = rate
-    :applications(count) => scenario.applications = count
-    :second_hump(group, percent) => scenario.shape(group).second_percent = percent
-    :reviewers(count) => scenario.reviewers = count
-    :caseload(count) => scenario.caseload = count
-    :missed_fraud(price) => scenario.prices.missed_fraud = price
-    :lost_customer(price) => scenario.prices.lost_customer = price
-    :review(price) => scenario.prices.review = price
-  }
-
-  scenario
-}
 
 fn slide(entry: Entry) { session.preview(with_entry(session.scenario, entry)) }
 
@@ -58,26 +32,9 @@ pub view Assumptions() {
 }
 
 view Rarity() {
-  live rate = session.scenario.fraud_rate
-
   <section>
     <h2>"How rare is fraud?"</h2>
-    <p id="odds" class="fraud">{rarity.odds(@rate)}</p>
-    <input
-      type="range"
-      class="fraud"
-      aria-label="How common fraud is"
-      aria-valuetext={rarity.odds(@rate)}
-      min="0"
-      max={rarity.stops.size - 1}
-      value={rarity.nearest_stop(@rate)}
-      on.input={slide(:fraud_rate(rarity.stops[value]))}
-      on.change={session.settle()}
-    />
-    <label>
-      "Fraud rate, %"
-      <input inputmode="decimal" value={rarity.as_percentage(@rate)} on.change={enter_rate(value)}/>
-    </label>
+    <RateControls/>
     <label>
       "Applications a month"
       <input
@@ -87,6 +44,35 @@ view Rarity() {
       />
     </label>
   </section>
+}
+
+view RateControls() {
+  // The slider and the field change the rate alone.
+  claim before session.preview(next) {
+    next == Scenario { ..session.scenario, fraud_rate: next.fraud_rate }
+  }
+
+  claim session.cancel never called
+  claim session.step_back never called and session.step_forward never called
+
+  live rate = session.scenario.fraud_rate
+
+  <p id="odds" class="fraud">{rarity.odds(@rate)}</p>
+  <input
+    type="range"
+    class="fraud"
+    aria-label="How common fraud is"
+    aria-valuetext={rarity.odds(@rate)}
+    min="0"
+    max={rarity.stops.size - 1}
+    value={rarity.nearest_stop(@rate)}
+    on.input={slide(:fraud_rate(rarity.stops[value]))}
+    on.change={session.settle()}
+  />
+  <label>
+    "Fraud rate, %"
+    <input inputmode="decimal" value={rarity.as_percentage(@rate)} on.change={enter_rate(value)}/>
+  </label>
 }
 
 view Staff() {

@@ -22,6 +22,25 @@ test "rarity changes the counts, and neither curve" {
   expect tab.is_visible("1 in 2")
 }
 
+test "a typed rate changes the counts, and neither curve" {
+  tab = open_tab("/")
+  tab.type("Unusual honest people", "6")
+  tab.type("Fraud in disguise", "20")
+  tab.press_in("Fraud main peak", "up")
+  before = outlines(tab)
+  expect before.all(outline => outline is not none)
+  for (typed, counts) in [
+    ("0.01", "99,990 10"),
+    ("0,37 %", "99,630 370"),
+    ("12.5", "87,500 12,500"),
+    ("50", "50,000 50,000"),
+  ] {
+    fill_in(tab, "Fraud rate, %", typed)
+    expect totals(tab) == "{counts} 100,000"
+    expect outlines(tab) == before
+  }
+}
+
 test "a typed rate and an awkward number of applications still add up" {
   tab = open_tab("/")
   fill_in(tab, "Fraud rate, %", "0.37")

@@ -19,9 +19,10 @@ pub live can_undo = @history.can_undo()
 pub live can_redo = @history.can_redo()
 
 // Shows a change that is still under way. `settle` keeps it, and `cancel` drops it.
+// Every new value comes through here, which the claims about the controls rely on.
 pub fn preview(next: Scenario) { @scenario = next }
 
-pub fn preview_cutoffs(cutoffs: Cutoffs) { @scenario.cutoffs = cutoffs }
+pub fn preview_cutoffs(cutoffs: Cutoffs) { preview(Scenario { ..@scenario, cutoffs }) }
 
 pub fn settle() {
   if @scenario == @settled { return }
