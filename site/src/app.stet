@@ -13,6 +13,13 @@ import ./outcome_table { OutcomeTable }
 import ./score_chart { ScoreChart }
 import ./session
 
+// Whichever control changes the rate, and whenever, it leaves both curves as they are.
+claim before session.preview(next) {
+  if next.fraud_rate != session.scenario.fraud_rate {
+    next.honest == session.scenario.honest and next.fraud == session.scenario.fraud
+  }
+}
+
 type Shortcut = undo | redo
 
 const commands = [

@@ -52,7 +52,6 @@ view RateControls() {
     next == Scenario { ..session.scenario, fraud_rate: next.fraud_rate }
   }
 
-  claim session.cancel never called
   claim session.step_back never called and session.step_forward never called
 
   live rate = session.scenario.fraud_rate

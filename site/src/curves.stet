@@ -36,7 +36,7 @@ fn start_drag(event: PointerEvent) {
 
 fn continue_drag(event: PointerEvent) {
   if @drag is some(drag) and drag.pointer_id == event.id {
-    session.preview(drag.scenario_at(spot_under(event)))
+    session.preview(drag.scenario_at(spot_under(event), session.scenario))
   }
 }
 
@@ -47,7 +47,7 @@ fn finish_drag(event: PointerEvent) {
 }
 
 pub fn cancel_drag() {
-  if @drag.take() is not none { session.cancel() }
+  if @drag.take() is some(drag) { session.set(drag.dropped(session.scenario)) }
 }
 
 pub view Curves() {
@@ -124,8 +124,8 @@ view Peak(group: Group, part: Part) {
 
   fn nudge(event: KeyEvent) {
     next = handles.nudged(session.scenario, group, part, event.key) else return
-    event.prevent_default()
     if @drag is none { session.set(next) }
+    event.prevent_default()
   }
 
   <div

@@ -71,6 +71,20 @@ test "a second finger doesn't disturb a drag, and an interruption drops it" {
   expect zones(tab) == opening_zones
 }
 
+test "a rate that's set in the middle of a drag is kept, whether the drag is finished or dropped" {
+  tab = open_tab("/")
+  is_dropped = each(false, true)
+  grab(tab, 60.0, 50.0)
+  point(tab, 70.0, 50.0)
+  tab.press_in("How common fraud is", "right")
+  point(tab, 80.0, 50.0)
+  if is_dropped { tab.press("escape") }
+  tab.pointer_up()
+  expect tab.value("Fraud rate, %") == "1.5"
+  expect zones(tab)
+    == if is_dropped { opening_zones } else { "Accept 0–51, Review 52–79, Decline 80–99" }
+}
+
 // The peak starts 69.4% of the way up, so 83.3% is a fifth higher.
 test "a peak follows the pointer, and narrows as it rises" {
   tab = open_tab("/")

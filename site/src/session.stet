@@ -18,7 +18,7 @@ pub live advised = @desk.cheapest()
 pub live can_undo = @history.can_undo()
 pub live can_redo = @history.can_redo()
 
-// Shows a change that is still under way. `settle` keeps it, and `cancel` drops it.
+// Shows a change that is still under way. `settle` makes it a step to undo.
 // Every new value comes through here, which the claims about the controls rely on.
 pub fn preview(next: Scenario) { @scenario = next }
 
@@ -29,8 +29,6 @@ pub fn settle() {
   @history.record(@settled)
   @settled = @scenario
 }
-
-pub fn cancel() { @scenario = @settled }
 
 pub fn set(next: Scenario) {
   preview(next)
