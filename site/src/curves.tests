@@ -1,4 +1,5 @@
 import test_tabs { BrowserTab, css, open_tab }
+import ./helpers { table_rows }
 
 with test_tabs
 
@@ -113,4 +114,90 @@ test "the keyboard moves a peak, and undoes that" {
   expect tab.attribute("Honest main peak", "aria-valuetext") == "Score 31, spread 11.5"
   tab.press("ctrl+z")
   expect tab.attribute("Honest main peak", "aria-valuetext") == "Score 31, spread 12.0"
+}
+
+// Moves a peak by percentages of the plot, to the right and upward.
+fn drag_peak(tab: BrowserTab, label: Str, right: F64, up: F64 = 0.0) {
+  (plot, peak) = (tab.bounding_box(css("#plot")), tab.bounding_box(label))
+  x = 100.0 * (peak.x + peak.width / 2.0 - plot.x) / plot.width
+  y = 100.0 * (peak.y + peak.height / 2.0 - plot.y) / plot.height
+  grab(tab, x, y)
+  point(tab, x + right, y - up)
+  tab.pointer_up()
+}
+
+fn hump(tab: BrowserTab, label: Str) -> Text { tab.attribute(label, "aria-valuetext") else "" }
+
+fn advice(tab: BrowserTab) -> List<Text> { tab.texts(css("#advice li, #comparison, #staffing")) }
+
+test "the table and the advice follow a dragged curve, and its undoing" {
+  tab = open_tab("/")
+  before = table_rows(tab) + advice(tab)
+  drag_peak(tab, "Fraud main peak", -10.0)
+  expect hump(tab, "Fraud main peak") == "Score 56, spread 12.0"
+  expect table_rows(tab) == [
+    "Accept 0–51 93,831 354 94,185 $885,000",
+    "Review 52–59 4,082 261 4,343 $108,575",
+    "Decline 60–99 1,087 385 1,472 $326,100",
+    "All 0–99 99,000 1,000 100,000 $1,319,675",
+  ]
+  expect advice(tab) == [
+    "Accept 0–52",
+    "Review 53–70",
+    "Decline 71–99",
+    "They cost $1,101,825 a month, with 4,781 reviews. That's $217,850 less than yours.",
+    "Staff is the limit. With 39 reviewers, you could save a further $289,475.",
+  ]
+  tab.click("Undo")
+  expect table_rows(tab) + advice(tab) == before
+}
+
+test "the table and the advice follow a curve that the keys move and widen" {
+  tab = open_tab("/")
+  tab.press_in("Honest main peak", "right")
+  tab.press_in("Honest main peak", "down")
+  expect table_rows(tab) == [
+    "Accept 0–51 92,106 114 92,220 $285,000",
+    "Review 52–59 5,207 181 5,388 $134,700",
+    "Decline 60–99 1,687 705 2,392 $506,100",
+    "All 0–99 99,000 1,000 100,000 $925,800",
+  ]
+  expect advice(tab) == [
+    "Accept 0–54",
+    "Review 55–74",
+    "Decline 75–99",
+    "They cost $555,450 a month, with 4,790 reviews. That's $370,350 less than yours.",
+    "Staff is the limit. With 26 reviewers, you could save a further $89,200.",
+  ]
+}
+
+test "a second hump is dragged alone, and the table and the advice follow" {
+  tab = open_tab("/")
+  tab.type("Fraud in disguise", "25")
+  drag_peak(tab, "Fraud second peak", 30.0)
+  expect hump(tab, "Fraud second peak") == "Score 42, spread 5.0"
+  expect hump(tab, "Fraud main peak") == "Score 66, spread 12.0"
+  expect table_rows(tab) == [
+    "Accept 0–51 93,831 328 94,159 $820,000",
+    "Review 52–59 4,082 143 4,225 $105,625",
+    "Decline 60–99 1,087 529 1,616 $326,100",
+    "All 0–99 99,000 1,000 100,000 $1,251,725",
+  ]
+  expect advice(tab) == [
+    "Accept 0–52",
+    "Review 53–73",
+    "Decline 74–99",
+    "They cost $985,025 a month, with 4,777 reviews. That's $266,700 less than yours.",
+    "Staff is the limit. With 56 reviewers, you could save a further $107,675.",
+  ]
+}
+
+// This peak starts 41.6% of the way up. Pulled 10.4% further, it's a quarter higher.
+test "a second hump narrows as it rises, and keeps its share" {
+  tab = open_tab("/")
+  tab.type("Unusual honest people", "20")
+  drag_peak(tab, "Honest second peak", -10.0, up: 10.4)
+  expect hump(tab, "Honest second peak") == "Score 78, spread 3.2"
+  expect hump(tab, "Honest main peak") == "Score 32, spread 12.0"
+  expect table_rows(tab)[2] == "Decline 60–99 20,670 705 21,375 $6,201,000"
 }
