@@ -27,6 +27,15 @@ pub spec fn Desk.cost(self, low: Cutoff, high: Cutoff) -> Int {
   missed * @prices.missed_fraud + lost * @prices.lost_customer + reviewing
 }
 
+// Whether `quote` is at least as good as a pair. The cost decides, and then the fewest reviews, the
+// highest review cutoff and the highest decline cutoff.
+pub spec fn Desk.prefers(self, quote: Quote, low: Cutoff, high: Cutoff) -> Bool {
+  if quote.cost != @cost(low, high) { return quote.cost < @cost(low, high) }
+  if quote.reviews != @reviews(low, high) { return quote.reviews < @reviews(low, high) }
+  if quote.cutoffs.review_from != low { return quote.cutoffs.review_from > low }
+  quote.cutoffs.decline_from >= high
+}
+
 pub fn Desk.quote(self, cutoffs: Cutoffs) -> Quote {
   claim result.cutoffs == cutoffs
   claim result.cost == @cost(cutoffs.review_from, cutoffs.decline_from)
@@ -47,6 +56,11 @@ pub fn Desk.cheapest(self) -> Quote {
     every high: Cutoff { not @fits(low, high) or result.cost <= @cost(low, high) }
   }
 
+  claim result.reviews == @reviews(result.cutoffs.review_from, result.cutoffs.decline_from)
+  claim every low: Cutoff {
+    every high: Cutoff { not @fits(low, high) or @prefers(result, low, high) }
+  }
+
   // Taking the advice never swamps the staff, and is never worse than having no score at all.
   claim @people.outcome(result.cutoffs).reviewed.total() <= @capacity
   claim result.cost <= @people.fraud.total() * @prices.missed_fraud
@@ -55,14 +69,16 @@ pub fn Desk.cheapest(self) -> Quote {
   var best = @quote(accept_everyone)
   for review_from in 0..=score_count {
     invariant every low in 0..review_from {
-      every high: Cutoff { not @fits(low, high) or best.cost <= @cost(low, high) }
+      every high: Cutoff { not @fits(low, high) or @prefers(best, low, high) }
     }
 
-    spec best_of_earlier_rows = best.cost
     for decline_from in review_from..=score_count {
-      invariant best.cost <= best_of_earlier_rows
+      invariant every low in 0..review_from {
+        every high: Cutoff { not @fits(low, high) or @prefers(best, low, high) }
+      }
+
       invariant every high in 0..decline_from {
-        not @fits(review_from, high) or best.cost <= @cost(review_from, high)
+        not @fits(review_from, high) or @prefers(best, review_from, high)
       }
 
       next = @quote(Cutoffs { review_from, decline_from })

@@ -33,3 +33,12 @@ test "with no fraud, everyone is accepted" {
   desk = Desk { people, prices: town_prices, capacity: 5000 }
   expect desk.cheapest().cutoffs == accept_everyone
 }
+
+// Reviewing the top score's 25 cases costs $1,000, and so does declining its 10 honest ones.
+test "among equal costs, fewer reviews come before higher cutoffs" {
+  prices = Prices { missed_fraud: 100, lost_customer: 100, review: 40 }
+  desk = Desk { people: small_town(), prices, capacity: 5000 }
+  expect desk.quote(Cutoffs { review_from: 90, decline_from: 100 }).cost == 1500
+  expect desk.cheapest()
+    == Quote { cutoffs: Cutoffs { review_from: 90, decline_from: 90 }, cost: 1500, reviews: 0 }
+}

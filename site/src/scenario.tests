@@ -1,3 +1,5 @@
+import ./cheapest { Quote }
+import ./helpers { histogram_with }
 import ./histogram { score_count }
 import ./population { Counts }
 import ./stories { Story, opening }
@@ -14,28 +16,48 @@ test "the fraud wave swamps reviewers who coped before" {
   expect Story.wave.scenario().desk().quote(opening.cutoffs).reviews > 4800
 }
 
-// A slow model, which walks over the scores and uses no running totals.
-fn lowest_cost_by_hand(desk: Desk) -> Int {
+// A slow model, which walks over the scores and uses no running totals. It lists every pair that
+// fits, and takes the first in README.md's order.
+fn cheapest_by_hand(desk: Desk) -> Quote? {
   honest = List.filled_by(score_count, score => desk.people.honest.at(score))
   fraud = List.filled_by(score_count, score => desk.people.fraud.at(score))
-  var lowest = Int.max_value()
+  var quotes = List<Quote>()
   for low in 0..=score_count {
     var cost = fraud[..low].sum() * desk.prices.missed_fraud, reviews = 0
     cost += honest[low..].sum() * desk.prices.lost_customer
-    lowest = min(lowest, cost)
+    quotes.push(Quote { cutoffs: Cutoffs { review_from: low, decline_from: low }, cost, reviews })
     for score in low..score_count {
       cases = honest[score] + fraud[score]
       reviews += cases
       cost += cases * desk.prices.review - honest[score] * desk.prices.lost_customer
-      if reviews <= desk.capacity { lowest = min(lowest, cost) }
+      cutoffs = Cutoffs { review_from: low, decline_from: score + 1 }
+      if reviews <= desk.capacity { quotes.push(Quote { cutoffs, cost, reviews }) }
     }
   }
 
-  lowest
+  quotes.min_by(it => (it.cost, it.reviews, -it.cutoffs.review_from, -it.cutoffs.decline_from))
 }
 
 test "the advice agrees with a slow model" (scenario: Scenario) {
   desk = scenario.desk()
   expect desk.people.everyone().total() == scenario.applications
-  expect desk.cheapest().cost == lowest_cost_by_hand(desk)
+  expect desk.cheapest() == cheapest_by_hand(desk)
+}
+
+// With so few cases and such small prices, most desks have several cheapest pairs.
+type Few = Int where 0 <= it <= 3
+
+test "ties are broken as the slow model breaks them" (
+  cases: (Few, Few, Few, Few, Few, Few),
+  costs: (Few, Few, Few),
+  capacity: Few,
+) {
+  people = Population {
+    honest: histogram_with([(0, cases.0), (50, cases.1), (99, cases.2)]),
+    fraud: histogram_with([(0, cases.3), (50, cases.4), (99, cases.5)]),
+  }
+
+  prices = Prices { missed_fraud: costs.0, lost_customer: costs.1, review: costs.2 }
+  desk = Desk { people, prices, capacity: 2 * capacity }
+  expect desk.cheapest() == cheapest_by_hand(desk)
 }
