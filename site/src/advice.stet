@@ -1,28 +1,24 @@
 // The recommended cutoffs, and what more staff would be worth.
-import ./cheapest { Desk }
 import ./cutoffs { Decision }
+import ./savings
 import ./session
 import ./wording { count, dollars }
 
-live current = session.desk.quote(session.scenario.cutoffs)
-
 fn comparison() -> Text {
-  saving = @current.cost - session.advised.cost
-  if @current.cutoffs == session.advised.cutoffs { return "You're using them." }
-  if saving > 0 { return "That's {dollars(saving)} less than yours." }
-  if @current.reviews <= session.desk.capacity { return "Yours cost just the same." }
-  "Yours cost no more on paper, but need more reviews than the staff can do."
+  match savings.compare(session.desk, session.advised, session.scenario.cutoffs) {
+    :in_use => "You're using them."
+    :saves(saving) => "That's {dollars(saving)} less than yours."
+    :same_cost => "Yours cost just the same."
+    :yours_overload_staff =>
+      "Yours cost no more on paper, but need more reviews than the staff can do."
+  }
 }
 
 fn staffing() -> Text {
-  unlimited = Desk { ..session.desk, capacity: session.scenario.applications }.cheapest()
-  saving = session.advised.cost - unlimited.cost
-  if saving == 0 {
-    return "You have staff enough. More reviewers would save nothing."
-  }
-
-  needed = unlimited.reviews.ceil_div(session.scenario.caseload)
-  "Staff is the limit. With {count(needed, "reviewer")}, you could save a further {dollars(saving)}."
+  hiring = savings.hiring(session.desk, session.advised, session.scenario.caseload)
+    else return "You have staff enough. More reviewers would save nothing."
+  (staff, saving) = (count(hiring.reviewers, "reviewer"), dollars(hiring.saving))
+  "Staff is the limit. With {staff}, you could save a further {saving}."
 }
 
 pub view Advice() {
@@ -46,7 +42,7 @@ pub view Advice() {
     <p id="staffing">{staffing()}</p>
     <button
       class="primary"
-      disabled={@current.cutoffs == @advised.cutoffs}
+      disabled={session.scenario.cutoffs == @advised.cutoffs}
       on.click={
         session.preview_cutoffs(@advised.cutoffs)
         session.settle()

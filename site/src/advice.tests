@@ -31,3 +31,53 @@ test "cheaper cutoffs that the staff can't handle aren't advised" {
   expect tab.texts(css("#advice li")) == ["Accept 0–59", "Review none", "Decline 60–99"]
   expect tab.has_text(css("#comparison"), "need more reviews than the staff can do")
 }
+
+test "the comparison tells the advice itself from other cutoffs that cost the same" {
+  tab = open_tab("/")
+  fill_in(tab, "Applications a month", "1000")
+  tab.click("Use these cutoffs")
+  advice = "They cost $3,400 a month, with 136 reviews."
+  expect tab.texts(css("#comparison")) == ["{advice} You're using them."]
+
+  // Nobody scores 72 or 73, so these decide every case as the advice does.
+  expect tab.value("Decline from") == "74"
+  tab.type("Decline from", "72")
+  expect tab.texts(css("#comparison")) == ["{advice} Yours cost just the same."]
+  expect tab.is_enabled("Use these cutoffs")
+
+  // The honest applicant at 71 is now lost for $300, and two reviews at $25 are spared.
+  tab.type("Decline from", "71")
+  expect tab.texts(css("#comparison")) == ["{advice} That's $250 less than yours."]
+}
+
+// With no limit on staff, the opening scenario's cheapest cutoffs need 7,948 reviews.
+test "the reviewers that it names are just enough" {
+  tab = open_tab("/")
+  for (reviewers, caseload, staff, saving) in [
+    ("19", "400", "20 reviewers", "$5,350"),
+    ("0", "7948", "1 reviewer", "$650,900"),
+    ("1", "7947", "2 reviewers", "$25"),
+    ("1", "3974", "2 reviewers", "$93,350"),
+  ] {
+    fill_in(tab, "Reviewers", reviewers)
+    fill_in(tab, "Monthly cases each", caseload)
+    expect tab.texts(css("#staffing"))
+      == ["Staff is the limit. With {staff}, you could save a further {saving}."]
+  }
+
+  fill_in(tab, "Reviewers", "2")
+  expect tab.texts(css("#staffing"))
+    == ["You have staff enough. More reviewers would save nothing."]
+}
+
+test "a fraud wave needs far more staff" {
+  tab = open_tab("/")
+  fill_in(tab, "Fraud rate, %", "8")
+  expect tab.texts(css("#advice li, #comparison, #staffing")) == [
+    "Accept 0–49",
+    "Review 50–54",
+    "Decline 55–99",
+    "They cost $2,649,375 a month, with 4,551 reviews. That's $59,650 less than yours.",
+    "Staff is the limit. With 74 reviewers, you could save a further $1,620,075.",
+  ]
+}

@@ -6,7 +6,7 @@ import ./population { Population, Prices }
 // `capacity` is how many reviews the staff can do.
 pub data Desk { people: Population, prices: Prices, capacity: Size }
 
-pub data Quote { cutoffs: Cutoffs, cost: Int, reviews: Int }
+pub data Quote { cutoffs: Cutoffs, cost: Size, reviews: Size }
 
 // These say what's being searched for. They are written apart from `Population.outcome`, so that a
 // slip in either place is caught by the proof.
