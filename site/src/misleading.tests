@@ -1,5 +1,7 @@
 import ./helpers { histogram_with, small_town }
+import ./histogram { Amount, Cutoff, Weight }
 import ./scenario { Scenario }
+import ./shape { Hump, Shape }
 import ./stories { opening }
 
 fn flags_for(people: Population) -> List<Flag> {
@@ -26,6 +28,36 @@ test "an orderly score isn't flagged when half of everyone is a fraud" {
   expect flags(even.weights(), even.population()).is_empty()
 }
 
+// 100,000 applications, with these weights in millionths.
+fn flags_with(honest: [(Score, Weight)], fraud: [(Score, Weight)], frauds: Amount) -> List<Flag> {
+  weights = Population { honest: histogram_with(honest), fraud: histogram_with(fraud) }
+  flags(weights, Population {
+    honest: weights.honest.scaled_to(100_000 - frauds),
+    fraud: weights.fraud.scaled_to(frauds),
+  })
+}
+
+fn flags_for_middle_weight(weight: Weight) -> List<Flag> {
+  flags_with([(10, 995_000), (50, 5000)], [(50, weight), (90, max_weight - weight)], 1000)
+}
+
+test "a mostly honest range is flagged from 1% of the fraud curve" {
+  expect flags_for_middle_weight(10_000) == [:mostly_honest(Span { low: 50, high: 51 })]
+  expect flags_for_middle_weight(9999).is_empty()
+}
+
+// The dent is a triangle that's as wide as the chart, so its area is half of the hidden share.
+fn flags_for_hidden_weight(weight: Weight, frauds: Amount) -> List<Flag> {
+  flags_with([(40, max_weight)], [(39, weight), (90, max_weight - weight)], frauds)
+}
+
+test "a dent is flagged from 0.05% of the chart, if a whole case shows it" {
+  expect flags_for_hidden_weight(1000, 1000)
+    == [:backwards(Span { low: 39, high: 40 }, Span { low: 40, high: 41 })]
+  expect flags_for_hidden_weight(999, 1000).is_empty()
+  expect flags_for_hidden_weight(1000, 100).is_empty()
+}
+
 test "whatever is flagged is true of the counts" (scenario: Scenario) {
   (weights, people) = (scenario.weights(), scenario.population())
   for flag in flags(weights, people) {
@@ -43,4 +75,92 @@ test "whatever is flagged is true of the counts" (scenario: Scenario) {
       }
     }
   }
+}
+
+// What follows is a slow model of README.md's rule. It has its own thresholds, and tries
+// every range where `flags` makes one pass.
+fn mostly_honest_by_hand(weights: Population, people: Population) -> List<Flag> {
+  (honest, frauds) = (people.honest.total(), people.fraud.total())
+  misleads = List.filled_by(score_count, score => {
+    is_taller = weights.fraud.at(score) > weights.honest.at(score)
+    is_taller and weights.fraud.at(score) * frauds < weights.honest.at(score) * honest
+  })
+
+  var found = List<Flag>()
+  for low in 0..score_count {
+    for high in low + 1..=score_count {
+      if not misleads[high - 1] { break }
+      if misleads.get(low - 1) == true or misleads.get(high) == true { continue }
+      if weights.fraud.between(low, high) < 10_000 { continue }
+      if people.honest.between(low, high) > people.fraud.between(low, high) {
+        found.push(:mostly_honest(Span { low, high }))
+      }
+    }
+  }
+
+  found
+}
+
+// Twice the area by which the curve of catches against false alarms, at `middle`, sags below the
+// straight line between the other two cutoffs.
+fn sag(people: Population, low: Cutoff, middle: Cutoff, high: Cutoff) -> Int {
+  people.fraud.between(low, middle) * people.honest.between(low, high)
+    - people.fraud.between(low, high) * people.honest.between(low, middle)
+}
+
+// Whether every range that ends at a cutoff is less often fraud than every range that starts there.
+fn is_in_order(weights: Population, cutoff: Cutoff) -> Bool {
+  for low in 0..cutoff {
+    if weights.within(Span { low, high: cutoff }).total() == 0 { continue }
+    for high in cutoff + 1..=score_count {
+      if weights.within(Span { low: cutoff, high }).total() == 0 { continue }
+      if sag(weights, low, cutoff, high) >= 0 { return false }
+    }
+  }
+
+  true
+}
+
+fn backwards_by_hand(weights: Population, people: Population) -> List<Flag> {
+  var found = List<Flag>(), low = 0
+  for high in 1..=score_count {
+    if not is_in_order(weights, high) { continue }
+    var middle = low
+    for cutoff in low..high {
+      if sag(weights, low, cutoff, high) > sag(weights, low, middle, high) { middle = cutoff }
+    }
+
+    if sag(weights, low, middle, high) >= 1_000_000_000 and sag(people, low, middle, high) > 0 {
+      found.push(:backwards(Span { low, high: middle }, Span { low: middle, high }))
+    }
+
+    low = high
+  }
+
+  found
+}
+
+fn expect_the_models_flags(scenario: Scenario) {
+  (weights, people) = (scenario.weights(), scenario.population())
+  found = flags(weights, people)
+  expect found.filter(flag => flag is :mostly_honest(_)) == mostly_honest_by_hand(weights, people)
+  expect found.filter(flag => flag is :backwards(_, _)) == backwards_by_hand(weights, people)
+}
+
+test "every range that misleads is flagged, and no other" (scenario: Scenario) {
+  expect_the_models_flags(scenario)
+}
+
+// Drawn scenarios often have too few cases to mislead, so these have plenty.
+test "the flags agree with the model for second humps all over the scale" {
+  second = Hump { center: each(5, 30, 50, 70, 95), spread: 40 }
+  expect_the_models_flags(Scenario {
+    ..opening,
+    honest: Shape {
+      ..opening.honest,
+      second: each(second, opening.honest.second),
+      second_percent: 6,
+    },
+    fraud: Shape { ..opening.fraud, second, second_percent: each(1, 25) },
+  })
 }

@@ -18,3 +18,30 @@ test "the strip shows the chance of fraud at a score" {
   height = tab.attribute(css(`#risk .fraud[x="60"]`), "height")?.to_float() else 0.0
   expect height.is_near(0.119, 0.001)
 }
+
+test "fraud in disguise runs backwards, with the share of fraud on each side" {
+  tab = open_tab("/")
+  tab.type("Fraud in disguise", "25")
+  expect tab.texts(css("#warnings h3"))
+    == ["Runs backwards: 0–45", "Mostly honest: 0–16", "Mostly honest: 51–69"]
+
+  // That's 233 of 14,670, and then 50 of 71,677.
+  expect tab.texts(css("#warnings .backwards p")) == [
+    "Fraud is 1.6% at 0–19, and falls to 0.1% at 20–45. The higher scores are the safer ones, and no cutoff can make use of that.",
+  ]
+  expect tab.texts(css("#warnings b"))[2..]
+    == ["9,417 of 9,621", "97.9%", "6,023 of 6,411", "93.9%"]
+}
+
+test "honest newcomers turn the top scores backwards, which is marked under the chart" {
+  tab = open_tab("/")
+  expect tab.count(css(".mark.backwards")) == 0
+  tab.type("Unusual honest people", "6")
+  expect tab.texts(css("#warnings .backwards h3")) == ["Runs backwards: 59–99"]
+
+  // That's 637 of 2,212, and then 96 of 5,730.
+  expect tab.texts(css("#warnings .backwards b")) == ["28.8% at 59–81", "1.7% at 82–99"]
+  expect tab.texts(css(".mark.backwards")) == ["⚠ Runs backwards"]
+  style = tab.attribute(css(".mark.backwards"), "style") else ""
+  expect style.contains("left: 59%") and style.contains("width: 41%")
+}
