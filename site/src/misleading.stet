@@ -23,9 +23,26 @@ pub fn Flag.span(self) -> Span {
   }
 }
 
+// What the page says of a flag.
+spec fn Flag.is_true(self, weights: Population, people: Population) -> Bool {
+  match self {
+    :mostly_honest(span) => 2 * people.within(span).honest > people.within(span).total()
+      and every score in span.low..span.high { weights.fraud.at(score) > weights.honest.at(score) }
+    :backwards(lower, higher) => {
+      (below, above) = (people.within(lower), people.within(higher))
+      lower.high == higher.low and below.fraud * above.total() > above.fraud * below.total()
+    }
+  }
+}
+
 pub fn flags(weights: Population, people: Population) -> List<Flag> {
+  claim never panics
+  claim every flag in result { flag.is_true(weights, people) }
+
   var found = List<Flag>()
   for pool in pools(weights) {
+    invariant every flag in found { flag.is_true(weights, people) }
+
     (lower, higher) = worst_split(weights, pool) else continue
     if dent(weights, lower, higher) >= least_dent and dent(people, lower, higher) > 0 {
       found.push(:backwards(lower, higher))
@@ -33,6 +50,8 @@ pub fn flags(weights: Population, people: Population) -> List<Flag> {
   }
 
   for span in runs(score => only_looks_guilty(weights, people, score)) {
+    invariant every flag in found { flag.is_true(weights, people) }
+
     counts = people.within(span)
     if weights.within(span).fraud >= least_fraud_weight and counts.honest > counts.fraud {
       found.push(:mostly_honest(span))
@@ -49,8 +68,18 @@ fn only_looks_guilty(weights: Population, people: Population, score: Score) -> B
 
 // The longest runs of scores that pass the test.
 fn runs(passes: fn(Score) -> Bool) -> List<Span> {
+  claim every span in result {
+    every score in span.low..span.high { passes(score) }
+  }
+
   var found = List<Span>(), low = 0
   for high in 0..=score_count {
+    invariant every span in found {
+      every score in span.low..span.high { passes(score) }
+    }
+
+    invariant every score in low..high { score < score_count and passes(score) }
+
     if high < score_count and passes(high) { continue }
     if low < high { found.push(Span { low, high }) }
     low = high + 1
@@ -69,11 +98,18 @@ fn dent(people: Population, lower: Span, higher: Span) -> Int {
 // Merges neighboring scores until the share of fraud rises from each pool to the next. Wherever the
 // score runs backwards then lies inside one pool.
 fn pools(weights: Population) -> List<Span> {
+  claim every pool in result { pool.low < pool.high }
+
   var found = List<Span>()
   for score in 0..score_count {
+    invariant every earlier in found { earlier.low < earlier.high <= score }
+
     var pool = Span { low: score, high: score + 1 }
     if weights.within(pool).total() == 0 { continue }
     while found.last() is some(previous) and dent(weights, previous, pool) >= 0 {
+      invariant every earlier in found { earlier.low < earlier.high <= score }
+      invariant pool.low < pool.high and pool.high == score + 1
+
       pool.low = previous.low
       _ = found.pop()
     }
@@ -85,6 +121,9 @@ fn pools(weights: Population) -> List<Span> {
 }
 
 fn worst_split(weights: Population, pool: Span) -> (Span, Span)? {
+  require pool.low < pool.high
+  claim if result is some((lower, higher)) { lower.high == higher.low }
+
   splits = List.filled_by(pool.high - pool.low - 1, i => {
     middle = pool.low + i + 1
     (Span { low: pool.low, high: middle }, Span { low: middle, high: pool.high })
