@@ -1,0 +1,132 @@
+// The proofs are about one scenario. This checks that the page shows the one that its controls set.
+import test_tabs { BrowserTab, css, open_tab }
+import ./cutoffs { Decision }
+import ./entry { Entry }
+import ./helpers { fill_in }
+import ./histogram { Cutoff }
+import ./outcome_rows { outcome_rows }
+import ./scenario { Group }
+import ./wording
+
+with test_tabs
+
+type Step = enter(Entry) | review_from(Cutoff) | widen(Group) | take_advice | undo | redo
+type Steps = List<Step> where it.size <= 8
+
+// The scenarios so far, of which the page should show the one at `place`.
+data Timeline { scenarios: List<Scenario> = [stories.opening], place: Int = 0 }
+
+fn Timeline.current(self) -> Scenario { @scenarios[@place] }
+
+fn Timeline.add(edit self, next: Scenario) {
+  if next == @current() { return }
+  @scenarios.truncate(@place + 1)
+  @scenarios.push(next)
+  @place += 1
+}
+
+fn enter_in_both(tab: BrowserTab, edit model: Scenario, entry: Entry) {
+  match entry {
+    :fraud_rate(rate) => {
+      fill_in(tab, "Fraud rate, %", "{rate / 100}.{(rate % 100).zero_pad(2)}")
+      model.fraud_rate = rate
+    }
+    :applications(count) => {
+      fill_in(tab, "Applications a month", "{count}")
+      model.applications = count
+    }
+    :second_hump(:honest, percent) => {
+      tab.type("Unusual honest people", "{percent}")
+      model.honest.second_percent = percent
+    }
+    :second_hump(:fraud, percent) => {
+      tab.type("Fraud in disguise", "{percent}")
+      model.fraud.second_percent = percent
+    }
+    :reviewers(count) => {
+      fill_in(tab, "Reviewers", "{count}")
+      model.reviewers = count
+    }
+    :caseload(count) => {
+      fill_in(tab, "Monthly cases each", "{count}")
+      model.caseload = count
+    }
+    :missed_fraud(price) => {
+      fill_in(tab, "A missed fraud", "{price}")
+      model.prices.missed_fraud = price
+    }
+    :lost_customer(price) => {
+      fill_in(tab, "A lost customer", "{price}")
+      model.prices.lost_customer = price
+    }
+    :review(price) => {
+      fill_in(tab, "A review", "{price}")
+      model.prices.review = price
+    }
+  }
+}
+
+fn step_in_both(tab: BrowserTab, edit timeline: Timeline, step: Step) {
+  var next = timeline.current()
+  match step {
+    :enter(entry) => enter_in_both(tab, edit next, entry)
+    :review_from(wanted) => {
+      next.cutoffs.review_from = min(wanted, next.cutoffs.decline_from)
+      tab.type("Review from", "{next.cutoffs.review_from}")
+    }
+    :widen(group) => {
+      tab.press_in("{group.label} main peak", "down")
+      next.shape(group).main.spread += 5
+    }
+    :take_advice => {
+      next.cutoffs = next.desk().cheapest().cutoffs
+      if next != timeline.current() { tab.click("Use these cutoffs") }
+    }
+    :undo => {
+      if timeline.place == 0 { return }
+      tab.click("Undo")
+      timeline.place -= 1
+      return
+    }
+    :redo => {
+      if timeline.place == timeline.scenarios.size - 1 { return }
+      tab.click("Redo")
+      timeline.place += 1
+      return
+    }
+  }
+
+  timeline.add(next)
+}
+
+fn expect_shown(tab: BrowserTab, timeline: Timeline) {
+  model = timeline.current()
+  model_desk = model.desk()
+  rows = outcome_rows(model_desk, model.cutoffs)
+  expect tab.texts(css("#outcomes tbody tr")) == rows.map(row => {
+    "{row.decision} {row.scores} {row.honest} {row.fraud} {row.total} {row.cost}"
+  })
+
+  best = model_desk.cheapest()
+  spans = Decision.all.map(decision => wording.scores(best.cutoffs.span(decision)))
+  expect tab.texts(css("#advice b")) == spans + [wording.dollars(best.cost)]
+  expect tab.is_disabled("Undo") == (timeline.place == 0)
+  expect tab.is_disabled("Redo") == (timeline.place == timeline.scenarios.size - 1)
+}
+
+test "the table and the advice follow any entries, undoing and redoing" (steps: Steps) {
+  set_time_limit(120s)
+  tab = open_tab("/")
+  var timeline = Timeline {}
+  for step in steps {
+    step_in_both(tab, edit timeline, step)
+    expect_shown(tab, timeline)
+  }
+}
+
+test "no clicking or typing makes the page panic" {
+  set_time_limit(120s)
+  tab = open_tab("/")
+  tab.run_random_steps(60)
+  expect tab.count(css("#outcomes tbody tr")) == 4
+}
