@@ -1,11 +1,13 @@
 // The figures in the page tests were worked out separately, from the formula for a bell curve.
 import test_tabs { css, open_tab }
-import ./helpers { table_rows }
+import ./helpers { fill_in, table_rows }
 
 with test_tabs
 
 test "the outcome table has every application" {
   tab = open_tab("/")
+  expect tab.texts(css("#outcomes th"))
+    == ["Decision", "Scores", "Honest", "Fraud", "Total", "Cost"]
   expect table_rows(tab) == [
     "Accept 0–51 93,831 114 93,945 $285,000",
     "Review 52–59 4,082 181 4,263 $106,575",
@@ -28,6 +30,17 @@ test "more reviews than the staff can do are called out" {
   tab.type("Review from", "0")
   tab.type("Decline from", "100")
   expect tab.texts(css("#workload dd")) == ["100,000", "95,200 over the staff's 4,800"]
+  expect tab.count(css("#outcomes .alert")) == 1
+}
+
+test "reviews that just fill the staff's month fit, and one more doesn't" {
+  tab = open_tab("/")
+  fill_in(tab, "Reviewers", "1")
+  fill_in(tab, "Monthly cases each", "4263")
+  expect tab.texts(css("#workload dd")) == ["4,263", "The staff can handle 4,263"]
+  expect tab.count(css("#outcomes .alert")) == 0
+  fill_in(tab, "Monthly cases each", "4262")
+  expect tab.texts(css("#workload dd")) == ["4,263", "1 over the staff's 4,262"]
   expect tab.count(css("#outcomes .alert")) == 1
 }
 

@@ -16,6 +16,8 @@ test "rarity changes the counts, and neither curve" {
   for stop in 0..rarity.stops.size {
     tab.type("How common fraud is", "{stop}")
     expect outlines(tab) == before
+    frauds = 10 * rarity.stops[stop]
+    expect totals(tab) == "{(100_000 - frauds).with_commas()} {frauds.with_commas()} 100,000"
   }
 
   expect totals(tab) == "50,000 50,000 100,000"

@@ -152,6 +152,22 @@ test "the table and the advice follow a dragged curve, and its undoing" {
   expect table_rows(tab) + advice(tab) == before
 }
 
+test "the table, the figures and the advice keep up before a drag is let go" {
+  tab = open_tab("/")
+  grab(tab, 60.0, 50.0)
+  point(tab, 80.0, 50.0)
+  expect table_rows(tab)[1] == "Review 52–79 5,165 758 5,923 $148,075"
+  expect tab.texts(css("#workload .amount")) == ["5,923"]
+  tab.press("escape")
+  tab.pointer_up()
+
+  grab(tab, 66.5, 30.6)
+  point(tab, 56.5, 30.6)
+  expect table_rows(tab)[0] == "Accept 0–51 93,831 354 94,185 $885,000"
+  expect tab.texts(css("#caught .amount")) == ["646"]
+  expect tab.texts(css("#comparison b")) == ["$1,101,825"]
+}
+
 test "the table and the advice follow a curve that the keys move and widen" {
   tab = open_tab("/")
   tab.press_in("Honest main peak", "right")

@@ -37,11 +37,16 @@ test "honest newcomers turn the top scores backwards, which is marked under the 
   tab = open_tab("/")
   expect tab.count(css(".mark.backwards")) == 0
   tab.type("Unusual honest people", "6")
-  expect tab.texts(css("#warnings .backwards h3")) == ["Runs backwards: 59–99"]
+  expect tab.texts(css("#warnings h3"))
+    == ["Mostly honest: 49–68", "Runs backwards: 59–99", "Mostly honest: 78–88"]
 
   // That's 637 of 2,212, and then 96 of 5,730.
   expect tab.texts(css("#warnings .backwards b")) == ["28.8% at 59–81", "1.7% at 82–99"]
   expect tab.texts(css(".mark.backwards")) == ["⚠ Runs backwards"]
   style = tab.attribute(css(".mark.backwards"), "style") else ""
   expect style.contains("left: 59%") and style.contains("width: 41%")
+
+  // Commoner fraud changes the figures and not the ranges: 12,752 of 14,024, and 1,916 of 6,469.
+  fill_in(tab, "Fraud rate, %", "20")
+  expect tab.texts(css("#warnings .backwards b")) == ["90.9% at 59–81", "29.6% at 82–99"]
 }
