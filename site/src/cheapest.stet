@@ -68,10 +68,6 @@ pub fn Desk.cheapest(self) -> Quote {
 
   var best = @quote(accept_everyone)
   for review_from in 0..=score_count {
-    invariant every low in 0..review_from {
-      every high: Cutoff { not @fits(low, high) or @prefers(best, low, high) }
-    }
-
     for decline_from in review_from..=score_count {
       invariant every low in 0..review_from {
         every high: Cutoff { not @fits(low, high) or @prefers(best, low, high) }

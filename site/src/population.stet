@@ -52,6 +52,7 @@ pub proof fn outcome_counts_each_score(people: Population, cutoffs: Cutoffs, dec
   claim counts.honest == cases_given(people.honest, cutoffs, decision)
   claim counts.fraud == cases_given(people.fraud, cutoffs, decision)
 
+  // The same induction serves for both groups.
   a_span_holds_its_cases(people.honest, cutoffs, decision, score_count)
   a_span_holds_its_cases(people.fraud, cutoffs, decision, score_count)
 }

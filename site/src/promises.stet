@@ -1,5 +1,6 @@
 // The three rules of SPEC.md, each proved for every scenario that the page can hold.
-// `Scenario.desk` and `Desk.cheapest` claim never to panic, so no scenario is left out.
+// `Scenario.desk`, `Desk.cheapest` and `outcome_rows` claim always to return, so none is left out.
+// The claims about the rate's controls are in assumptions.stet and app.stet.
 import ./cheapest { Desk }
 import ./cutoffs { Cutoffs, Decision }
 import ./histogram { Histogram, has_shape }
@@ -45,6 +46,8 @@ pub proof fn the_table_totals_the_applications(scenario: Scenario) {
   outcome_counts_each_score(people, scenario.cutoffs, :accept)
   outcome_counts_each_score(people, scenario.cutoffs, :review)
   outcome_counts_each_score(people, scenario.cutoffs, :decline)
+
+  // The three decisions' ranges cover every score once.
   prove honest == people.honest.total() and fraud == people.fraud.total()
 }
 
