@@ -13,17 +13,36 @@ It's written in Stet, whose pages are experimental, and it has no server.
 - Each curve is one or two bell-shaped humps. The counts are expected values in whole cases, and not a random sample.
 - A review always finds the truth. So a fraud that's reviewed or declined is a catch, and an honest applicant who is reviewed or declined is a false alarm.
 - The cost is that of the accepted frauds, the declined honest customers and the reviews. Idle reviewers cost nothing.
-- Among equally cheap cutoffs, the advice has the fewest reviews, and then the highest cutoffs.
+- Among equally cheap cutoffs, the advice has the fewest reviews, then the highest review cutoff, and then the highest decline cutoff.
 - "Accurate" means the area under the curve of catches against false alarms.
-- A range misleads if fraud's curve is the taller one but most applicants are honest, or if its lower scores are more often fraud than its higher ones. Very slight cases aren't flagged.
+- A drag moves only what was grabbed, so an entry that's made in the middle of one is kept.
 
-## The rules
-These are proved, in site/src/promises.stet:
-- The whole-number counts of accepted, reviewed and declined cases total the applications.
-- The recommended cutoffs fit the review capacity, and no pair of whole scores that fits costs less.
-- Changing fraud's rarity changes neither shape. At any rate, each group's count below every cutoff is within half a case of the share that its curve gives.
+A range of scores can mislead in two ways. Each is looked for in the smooth curves, and is flagged only if the whole cases show it too.
+- **Mostly honest** is a longest run of scores at each of which fraud's curve is the taller one, but an applicant is more likely honest. It's too slight to flag if it holds under 1% of the fraud curve.
+- **Runs backwards** is a dent in the curve of catches against false alarms, where lower scores are more often fraud than higher ones. A string pulled tight over that curve bridges each dent. The range is the scores under one bridge, split where the dent is deepest. It's too slight to flag if the triangle from its two ends to that point covers under 0.05% of the chart.
 
-The proofs take a curve's weights as given. That those are a bell curve, and are never all zero, is only tested. So are the flags, the accuracy, the breaking of ties, dragging, undo, and what the page draws and says.
+## What's proved
+These hold for every scenario that the page can hold. Working out the counts, the table's rows and the cheapest cutoffs is proved always to finish with an answer. SPEC.md's three rules come first, and are in site/src/promises.stet.
+
+| Rule | Where the proof stops |
+|-|-|
+| The Accept, Review and Decline rows each show the honest and fraudulent cases whose scores get that decision. They add up to the All row, which totals the applications. | At the text of the Honest, Fraud and Total cells. The Scores and Cost cells are only tested. |
+| The recommended cutoffs fit the review capacity, and no pair of whole scores that fits costs less. Ties are broken in the order above (cheapest.stet). | At the cutoffs, their cost and their reviews, as numbers. |
+| Changing fraud's rarity changes neither shape. At any rate, each group's count below every cutoff is within half a case of the share that its curve gives. | It takes a curve's weights as given. That they're a bell curve is only tested. |
+| The rate's slider and field change nothing but the rate (assumptions.stet), and no control changes both the rate and a curve in one move (app.stet). | It covers changes made through `session.preview`, which today is all but Undo and Redo. It relies on Stet's experimental model of a page. That the rate becomes the one you entered is only tested. |
+| The comparison with your cutoffs is true. The reviewers named in "Staff is the limit" are the fewest who save that much, and no staff saves more. If it says that more would save nothing, that's so (savings.stet). | At which sentence is chosen, and its numbers. |
+| Whatever is flagged is true of the counts, and looking for flags can't panic (misleading.stet). | That every misleading range gets a flag is only tested. |
+| A drag or an arrow key changes nothing but its own hump, or the cutoffs (handles.stet). | Where the hump or the cutoffs end up is only tested. |
+
+No proof says what a view draws, or that session.stet and the views hand these functions the scenario that's on the screen.
+
+## What's only tested
+- **The page's words and figures.** Page tests compare the table, the advice and the flags with figures that were worked out separately, including during a drag and after a main or a second hump has moved. Another takes drawn entries, key presses, undoing and redoing, and checks the table and the advice against a plain list of scenarios.
+- **Finding the flags.** They're compared with a slow model that tries every range, and both thresholds are tried from each side.
+- **The curves.** A hump agrees with a table of the normal distribution. A main hump's center is given a weight of at least a millionth, for the proof's sake, and a test of every hump shows that it always has that anyway.
+- **The rest:** the accuracy, the charts, reading a typed rate, dragging and undo.
+
+Some guards in the drawing and the sliders, such as that a slider's position is on its scale, are checked at run time. `stet check -v` lists them.
 
 ## Stet's parts
 The page uses the look, data_table, range_slider, shortcuts, toasts, icons and undo. It leaves out tooltips, since a committee at a projector needs the explanations in sight. There's no part for charts, so they are SVG.
