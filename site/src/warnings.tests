@@ -50,3 +50,18 @@ test "honest newcomers turn the top scores backwards, which is marked under the 
   fill_in(tab, "Fraud rate, %", "20")
   expect tab.texts(css("#warnings .backwards b")) == ["90.9% at 59–81", "29.6% at 82–99"]
 }
+
+// That's 5 of 14,585, and then 1 of 72,337.
+test "a fall between two tiny shares is given enough decimals to show" {
+  tab = open_tab("/")
+  tab.type("Fraud in disguise", "25")
+  fill_in(tab, "Fraud rate, %", "0.02")
+  expect tab.texts(css("#warnings .backwards b")) == ["0.03% at 0–19", "<0.01% at 20–45"]
+}
+
+test "a bare majority isn't rounded down to a half" {
+  tab = open_tab("/")
+  fill_in(tab, "Fraud rate, %", "44.07")
+  expect tab.texts(css("#warnings h3")) == ["Mostly honest: 50"]
+  expect tab.texts(css("#warnings b")) == ["605 of 1,209", "50.04%"]
+}
