@@ -1,5 +1,7 @@
 import test_tabs { css, open_tab }
 import ./helpers { fill_in }
+import ./rarity
+import ./shape { SecondPercent }
 
 with test_tabs
 
@@ -64,4 +66,31 @@ test "a bare majority isn't rounded down to a half" {
   fill_in(tab, "Fraud rate, %", "44.07")
   expect tab.texts(css("#warnings h3")) == ["Mostly honest: 50"]
   expect tab.texts(css("#warnings b")) == ["605 of 1,209", "50.04%"]
+}
+
+// Reads the share that a figure such as "<0.1% at 20–45" begins with, as something to compare.
+fn shown_share(figure: Str) -> (F64, Int) {
+  (share, _) = figure.cut('%')
+  lean = if share.starts_with("<") { -1 } else if share.starts_with(">") { 1 } else { 0 }
+  (share.replace("<", "").replace(">", "").to_float() else panic("{figure} has no share"), lean)
+}
+
+test "a flag's figures bear out its words at any rate" (
+  unusual: SecondPercent,
+  disguised: SecondPercent,
+) {
+  set_time_limit(120s)
+  tab = open_tab("/")
+  tab.type("Unusual honest people", "{unusual}")
+  tab.type("Fraud in disguise", "{disguised}")
+  for stop in 0..rarity.stops.size by 3 {
+    tab.type("How common fraud is", "{stop}")
+    for pair in tab.texts(css("#warnings .backwards b")).chunks(2) {
+      expect shown_share(pair[0]) > shown_share(pair[1])
+    }
+
+    for pair in tab.texts(css("#warnings li:not(.backwards) b")).chunks(2) {
+      expect shown_share(pair[1]) > (50.0, 0)
+    }
+  }
 }
