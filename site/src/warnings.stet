@@ -1,7 +1,7 @@
 // The misleading ranges, marked under the score chart and explained in a list.
 import ./misleading { Flag }
 import ./session
-import ./wording { percent, scores }
+import ./wording { decimals_between, percent, scores }
 
 live flags = misleading.flags(session.weights, session.desk.people)
 
@@ -70,20 +70,22 @@ view Explanation(flag: Flag) {
   match flag {
     :mostly_honest(span) => {
       counts = @people.within(span)
+      decimals = decimals_between(counts.honest, counts.total(), 1, 2)
       <p>
         "Fraud's curve is the taller one here, so these scores look guilty. But "
         <b>"{counts.honest.with_commas()} of {counts.total().with_commas()}"</b>
         " applicants in this range are honest, which is "
-        <b>{percent(counts.honest, counts.total())}</b>"."
+        <b>{percent(counts.honest, counts.total(), decimals)}</b>"."
       </p>
     }
     :backwards(lower, higher) => {
       (below, above) = (@people.within(lower), @people.within(higher))
+      decimals = decimals_between(below.fraud, below.total(), above.fraud, above.total())
       <p>
         "Fraud is "
-        <b>"{percent(below.fraud, below.total())} at {scores(lower)}"</b>
+        <b>"{percent(below.fraud, below.total(), decimals)} at {scores(lower)}"</b>
         ", and falls to "
-        <b>"{percent(above.fraud, above.total())} at {scores(higher)}"</b>
+        <b>"{percent(above.fraud, above.total(), decimals)} at {scores(higher)}"</b>
         ". The higher scores are the safer ones, and no cutoff can make use of that."
       </p>
     }
