@@ -45,3 +45,12 @@ test "the largest entries are counted and priced exactly" {
     "All 0–99 5,000,000 5,000,000 10,000,000 $1,734,732,000,000",
   ]
 }
+
+// Each of these scores has under half a millionth of the honest, but there are ten million of them.
+test "the honest people in a curve's far tail are counted" {
+  tab = open_tab("/")
+  fill_in(tab, "Applications a month", "10000000")
+  fill_in(tab, "Fraud rate, %", "0.01")
+  tab.type("Decline from", "89")
+  expect table_rows(tab)[2] == "Decline 89–99 12 28 40 $3,600"
+}

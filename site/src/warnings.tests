@@ -21,6 +21,13 @@ test "the strip shows the chance of fraud at a score" {
   expect height.is_near(0.119, 0.001)
 }
 
+test "the strip doesn't take the honest curve's far tail for certain fraud" {
+  tab = open_tab("/")
+  fill_in(tab, "Fraud rate, %", "0.01")
+  height = tab.attribute(css(`#risk .fraud[x="89"]`), "height")?.to_float() else 0.0
+  expect height.is_near(0.558, 0.001)
+}
+
 test "fraud in disguise runs backwards, with the share of fraud on each side" {
   tab = open_tab("/")
   tab.type("Fraud in disguise", "25")
