@@ -61,3 +61,33 @@ test "ties are broken as the slow model breaks them" (
   desk = Desk { people, prices, capacity: 2 * capacity }
   expect desk.cheapest() == cheapest_by_hand(desk)
 }
+
+// The share of a group at each score, straight from the formula for a bell curve.
+fn shares_by_hand(curve: Shape) -> List<F64> {
+  var shares = List.filled(score_count, 0.0)
+  for (hump, percent) in [
+    (curve.main, 100 - curve.second_percent),
+    (curve.second, curve.second_percent),
+  ] {
+    bell = List.filled_by(score_count, score => {
+      (-50.0 * F64((score - hump.center).pow(2)) / F64(hump.spread.pow(2))).exp()
+    })
+
+    area = bell.sum()
+    for score, height in bell { shares[score] += height / area * F64(percent) / 100.0 }
+  }
+
+  shares
+}
+
+// Half a case is for rounding to whole cases, and a two-hundredth is for the weights.
+test "below every cutoff, the cases are what the bell curves give" (drawn: Scenario) {
+  scenario = Scenario { ..drawn, applications: each(drawn.applications, 10_000_000) }
+  people = scenario.population()
+  for (cases, curve) in [(people.honest, scenario.honest), (people.fraud, scenario.fraud)] {
+    shares = shares_by_hand(curve)
+    for cutoff in 0..=score_count {
+      expect F64(cases.below(cutoff)).is_near(F64(cases.total()) * shares[..cutoff].sum(), 0.505)
+    }
+  }
+}
