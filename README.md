@@ -28,7 +28,7 @@ These hold for every scenario that the page can hold. Working out the counts, th
 |-|-|
 | The Accept, Review and Decline rows each show the honest and fraudulent cases whose scores get that decision. They add up to the All row, which totals the applications. | At the text of the Honest, Fraud and Total cells. The Scores and Cost cells are only tested. |
 | The recommended cutoffs fit the review capacity, and no pair of whole scores that fits costs less. Ties are broken in the order above (cheapest.stet). | At the cutoffs, their cost and their reviews, as numbers. |
-| Changing fraud's rarity changes neither shape. At any rate, each group's count below every cutoff is within half a case of the share that its curve gives. | It takes a curve's weights as given. That they're a bell curve is only tested. |
+| Changing fraud's rarity changes neither shape. At any rate, each group's count below every cutoff is within half a case of the share that its curve gives. | It takes a curve's weights, which are in billionths, as given. That they're a bell curve is only tested. |
 | The rate's slider and field change nothing but the rate (assumptions.stet), and no control changes both the rate and a curve in one move (app.stet). | It covers changes made through `session.preview`, which today is all but Undo and Redo. It relies on Stet's experimental model of a page. That the rate becomes the one you entered is only tested. |
 | The comparison with your cutoffs is true. The reviewers named in "Staff is the limit" are the fewest who save that much, and no staff saves more. If it says that more would save nothing, that's so (savings.stet). | At which sentence is chosen, and its numbers. |
 | Whatever is flagged is true of the counts, and looking for flags can't panic (misleading.stet). | That every misleading range gets a flag is only tested. |
@@ -39,7 +39,7 @@ No proof says what a view draws, or that session.stet and the views hand these f
 ## What's only tested
 - **The page's words and figures.** Page tests compare the table, the advice and the flags with figures that were worked out separately, including during a drag and after a main or a second hump has moved. Another takes drawn entries, key presses, undoing and redoing, and checks the table and the advice against a plain list of scenarios.
 - **Finding the flags.** They're compared with a slow model that tries every range, and both thresholds are tried from each side.
-- **The curves.** A hump agrees with a table of the normal distribution. A main hump's center is given a weight of at least a millionth, for the proof's sake, and a test of every hump shows that it always has that anyway.
+- **The curves.** A hump agrees with a table of the normal distribution. In drawn scenarios, of up to 10,000,000 applications, each count below a cutoff is within 0.505 of a case of what the formula for a bell curve gives.
 - **The rest:** the accuracy, the charts, reading a typed rate, dragging and undo.
 
 Some guards in the drawing and the sliders, such as that a slider's position is on its scale, are checked at run time. `stet check -v` lists them.

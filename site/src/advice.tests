@@ -57,7 +57,7 @@ test "the reviewers that it names are just enough" {
     ("19", "400", "20 reviewers", "$5,350"),
     ("0", "7948", "1 reviewer", "$650,900"),
     ("1", "7947", "2 reviewers", "$25"),
-    ("1", "3974", "2 reviewers", "$93,350"),
+    ("1", "3974", "2 reviewers", "$93,625"),
   ] {
     fill_in(tab, "Reviewers", reviewers)
     fill_in(tab, "Monthly cases each", caseload)

@@ -146,7 +146,7 @@ test "the table and the advice follow a dragged curve, and its undoing" {
     "Review 53–70",
     "Decline 71–99",
     "They cost $1,101,825 a month, with 4,781 reviews. That's $217,850 less than yours.",
-    "Staff is the limit. With 39 reviewers, you could save a further $289,475.",
+    "Staff is the limit. With 39 reviewers, you could save a further $289,425.",
   ]
   tab.click("Undo")
   expect table_rows(tab) + advice(tab) == before
@@ -182,8 +182,8 @@ test "the table and the advice follow a curve that the keys move and widen" {
     "Accept 0–54",
     "Review 55–74",
     "Decline 75–99",
-    "They cost $555,450 a month, with 4,790 reviews. That's $370,350 less than yours.",
-    "Staff is the limit. With 26 reviewers, you could save a further $89,200.",
+    "They cost $555,725 a month, with 4,789 reviews. That's $370,075 less than yours.",
+    "Staff is the limit. With 26 reviewers, you could save a further $89,450.",
   ]
 }
 

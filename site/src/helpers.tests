@@ -1,10 +1,10 @@
 import test_tabs { BrowserTab, css }
-import ./histogram { Histogram, Score, Weight, score_count }
+import ./histogram { Amount, Histogram, Score, score_count }
 import ./population { Population, Prices }
 
 // A histogram that is empty but for the given scores.
-pub fn histogram_with(amounts: [(Score, Weight)]) -> Histogram {
-  var weights: List<Weight> = List.filled(score_count, 0)
+pub fn histogram_with(amounts: [(Score, Amount)]) -> Histogram {
+  var weights: List<Amount> = List.filled(score_count, 0)
   for (score, amount) in amounts { weights[score] = amount }
   Histogram.of(weights)
 }

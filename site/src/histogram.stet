@@ -8,7 +8,12 @@ pub type Score = Int where 0 <= it < score_count
 // A cutoff lies just below the score of the same number, so 100 lies above every score.
 pub type Cutoff = Int where 0 <= it <= score_count
 
-pub type Amount = Int where 0 <= it <= 100_000_000
+// The weight of a whole curve. It's a hundred times the most applications that there can be, so
+// that rounding a weight can't lose a case.
+pub const max_weight = 1_000_000_000
+
+// A number of cases, or a weight.
+pub type Amount = Int where 0 <= it <= max_weight
 
 // It keeps running totals, so that any range of scores is one subtraction.
 pub type Histogram { totals: List<Amount> }
@@ -17,13 +22,9 @@ pub type Histogram { totals: List<Amount> }
     every low in 0..=high { @totals[low] <= @totals[high] }
   }
 
-// The most that `Histogram.of` takes for one score, which keeps the total an Amount.
-pub const max_weight = 1_000_000
-
-pub type Weight = Int where 0 <= it <= max_weight
-
-pub fn Histogram.of(weights: [Weight]) -> Histogram {
-  require weights.size == score_count
+pub fn Histogram.of(weights: [Amount]) -> Histogram {
+  require weights.size == score_count and weights.sum() <= max_weight
+  claim never panics
   claim every score: Score { result.at(score) == weights[score] }
   claim every cutoff: Cutoff { result.below(cutoff) == weights[..cutoff].sum() }
 

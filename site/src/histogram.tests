@@ -14,11 +14,14 @@ test "thirds of ten cases still make ten" {
   expect [cases.at(10), cases.at(20), cases.at(30)] == [3, 4, 3]
 }
 
+// Even a hundred of these fit in one histogram.
+type Weight = Int where 0 <= it <= 9_000_000
+
 test "no case is put at a score that has no weight" (
   amounts: List<(Score, Weight)>,
   count: Amount,
 ) {
-  shape = histogram_with(amounts + [(50, 1)])
+  shape = histogram_with(amounts.map(it => (it.0, Amount(it.1))) + [(50, 1)])
   cases = shape.scaled_to(count)
   for score in 0..score_count {
     if shape.at(score) == 0 { expect cases.at(score) == 0 }

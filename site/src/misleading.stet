@@ -3,6 +3,7 @@
 import ./cutoffs { Span }
 import ./histogram { Score, max_weight, score_count }
 import ./population { Population }
+import ./scenario { Scenario }
 
 pub type Flag =
   // Fraud's curve is the taller one here, and yet most of the applicants are honest.
@@ -132,11 +133,14 @@ fn worst_split(weights: Population, pool: Span) -> (Span, Span)? {
   splits.max_by(((lower, higher)) => dent(weights, lower, higher))
 }
 
-// The chance that an applicant is a fraud, at each score. It's none where nobody is expected.
-pub fn fraud_chances(weights: Population, people: Population) -> List<F64?> {
+// The chance that an applicant is a fraud, at each score. It's none where nobody is expected. It
+// takes the curves' own heights, since far out in two tails a ratio of weights is all rounding.
+pub fn fraud_chances(scenario: Scenario) -> List<F64?> {
+  (honest_heights, fraud_heights) = (scenario.honest.heights(), scenario.fraud.heights())
   List.filled_by(score_count, score => {
-    fraud = F64(weights.fraud.at(score) * people.fraud.total())
-    honest = F64(weights.honest.at(score) * people.honest.total())
-    if fraud + honest > 0.0 { some(fraud / (fraud + honest)) } else { none }
+    fraud = fraud_heights[score] * F64(scenario.frauds())
+    honest = honest_heights[score] * F64(scenario.applications - scenario.frauds())
+    is_expected = fraud + honest >= F64(scenario.applications) / F64(max_weight)
+    if is_expected { some(fraud / (fraud + honest)) } else { none }
   })
 }

@@ -1,5 +1,5 @@
 import ./helpers { histogram_with, small_town }
-import ./histogram { Amount, Cutoff, Weight }
+import ./histogram { Amount, Cutoff }
 import ./scenario { Scenario }
 import ./shape { Hump, Shape }
 import ./stories { opening }
@@ -28,8 +28,8 @@ test "an orderly score isn't flagged when half of everyone is a fraud" {
   expect flags(even.weights(), even.population()).is_empty()
 }
 
-// 100,000 applications, with these weights in millionths.
-fn flags_with(honest: [(Score, Weight)], fraud: [(Score, Weight)], frauds: Amount) -> List<Flag> {
+// 100,000 applications, with these weights in billionths.
+fn flags_with(honest: [(Score, Amount)], fraud: [(Score, Amount)], frauds: Amount) -> List<Flag> {
   weights = Population { honest: histogram_with(honest), fraud: histogram_with(fraud) }
   flags(weights, Population {
     honest: weights.honest.scaled_to(100_000 - frauds),
@@ -37,25 +37,25 @@ fn flags_with(honest: [(Score, Weight)], fraud: [(Score, Weight)], frauds: Amoun
   })
 }
 
-fn flags_for_middle_weight(weight: Weight) -> List<Flag> {
-  flags_with([(10, 995_000), (50, 5000)], [(50, weight), (90, max_weight - weight)], 1000)
+fn flags_for_middle_weight(weight: Amount) -> List<Flag> {
+  flags_with([(10, 995_000_000), (50, 5_000_000)], [(50, weight), (90, max_weight - weight)], 1000)
 }
 
 test "a mostly honest range is flagged from 1% of the fraud curve" {
-  expect flags_for_middle_weight(10_000) == [:mostly_honest(Span { low: 50, high: 51 })]
-  expect flags_for_middle_weight(9999).is_empty()
+  expect flags_for_middle_weight(10_000_000) == [:mostly_honest(Span { low: 50, high: 51 })]
+  expect flags_for_middle_weight(9_999_999).is_empty()
 }
 
 // The dent is a triangle that's as wide as the chart, so its area is half of the hidden share.
-fn flags_for_hidden_weight(weight: Weight, frauds: Amount) -> List<Flag> {
+fn flags_for_hidden_weight(weight: Amount, frauds: Amount) -> List<Flag> {
   flags_with([(40, max_weight)], [(39, weight), (90, max_weight - weight)], frauds)
 }
 
 test "a dent is flagged from 0.05% of the chart, if a whole case shows it" {
-  expect flags_for_hidden_weight(1000, 1000)
+  expect flags_for_hidden_weight(1_000_000, 1000)
     == [:backwards(Span { low: 39, high: 40 }, Span { low: 40, high: 41 })]
-  expect flags_for_hidden_weight(999, 1000).is_empty()
-  expect flags_for_hidden_weight(1000, 100).is_empty()
+  expect flags_for_hidden_weight(999_999, 1000).is_empty()
+  expect flags_for_hidden_weight(1_000_000, 100).is_empty()
 }
 
 test "whatever is flagged is true of the counts" (scenario: Scenario) {
@@ -91,7 +91,7 @@ fn mostly_honest_by_hand(weights: Population, people: Population) -> List<Flag> 
     for high in low + 1..=score_count {
       if not misleads[high - 1] { break }
       if misleads.get(low - 1) == true or misleads.get(high) == true { continue }
-      if weights.fraud.between(low, high) < 10_000 { continue }
+      if weights.fraud.between(low, high) < 10_000_000 { continue }
       if people.honest.between(low, high) > people.fraud.between(low, high) {
         found.push(:mostly_honest(Span { low, high }))
       }
@@ -130,7 +130,8 @@ fn backwards_by_hand(weights: Population, people: Population) -> List<Flag> {
       if sag(weights, low, cutoff, high) > sag(weights, low, middle, high) { middle = cutoff }
     }
 
-    if sag(weights, low, middle, high) >= 1_000_000_000 and sag(people, low, middle, high) > 0 {
+    if sag(weights, low, middle, high) >= 1_000_000_000_000_000
+        and sag(people, low, middle, high) > 0 {
       found.push(:backwards(Span { low, high: middle }, Span { low: middle, high }))
     }
 

@@ -39,10 +39,10 @@ test "the largest entries are counted and priced exactly" {
   fill_in(tab, "Fraud rate, %", "50")
   for label in ["A missed fraud", "A lost customer", "A review"] { fill_in(tab, label, "1000000") }
   expect table_rows(tab) == [
-    "Accept 0–51 4,738,961 568,441 5,307,402 $568,441,000,000",
-    "Review 52–59 206,134 905,252 1,111,386 $1,111,386,000,000",
-    "Decline 60–99 54,905 3,526,307 3,581,212 $54,905,000,000",
-    "All 0–99 5,000,000 5,000,000 10,000,000 $1,734,732,000,000",
+    "Accept 0–51 4,738,964 568,448 5,307,412 $568,448,000,000",
+    "Review 52–59 206,134 905,256 1,111,390 $1,111,390,000,000",
+    "Decline 60–99 54,902 3,526,296 3,581,198 $54,902,000,000",
+    "All 0–99 5,000,000 5,000,000 10,000,000 $1,734,740,000,000",
   ]
 }
 

@@ -44,7 +44,7 @@ pub fn Scenario.frauds(self) -> Amount {
   rounded_share(@applications, @fraud_rate, 10_000)
 }
 
-// The two shapes, as if there were about a million people in each.
+// The two shapes, as if there were a billion people in each.
 pub fn Scenario.weights(self) -> Population {
   Population { honest: @honest.weights(), fraud: @fraud.weights() }
 }

@@ -1,5 +1,5 @@
 // The shape of one group's scores. It says nothing about how many people are in the group.
-import ./histogram { Histogram, Score, Weight, max_weight, score_count }
+import ./histogram { Amount, Histogram, Score, max_weight, score_count }
 
 pub const min_spread = 20
 pub const max_spread = 300
@@ -60,20 +60,24 @@ pub fn Shape.heights(self) -> List<F64> {
   List.filled_by(score_count, score => main[score] + second[score])
 }
 
-// The heights in millionths. Every count is worked out from these, in whole numbers.
+// The heights in billionths. Every count is worked out from these, in whole numbers. It's the
+// running total that's rounded, so a long thin tail keeps its weight.
 pub fn Shape.weights(self) -> Histogram {
-  claim result.total() > 0
+  claim result.total() == max_weight
 
-  var weights = @heights().map(to_weight)
+  heights = @heights()
+  var weights = List<Amount>(), share = 0.0, so_far: Amount = 0
+  for score in 0..score_count - 1 {
+    invariant weights.size == score and weights.sum() == so_far
 
-  // A center always weighs far more than this, as shape.tests shows for every hump. The prover
-  // can't follow `exp`, so this is how it knows that there's some weight to share the cases out by.
-  weights[@main.center] = max(weights[@main.center], 1)
+    share += heights[score]
+    next = (share * F64(max_weight)).round().to_int_clamped(so_far, max_weight)
+    weights.push(next - so_far)
+    so_far = next
+  }
+
+  weights.push(max_weight - so_far)
   Histogram.of(weights)
-}
-
-fn to_weight(height: F64) -> Weight {
-  (height * F64(max_weight)).round().to_int_clamped(0, max_weight)
 }
 
 // Puts a hump's peak as near as it can go to the given point. The hump keeps its area, so pulling

@@ -5,18 +5,17 @@ const bell = Shape {
 
 test "a hump agrees with a table of the normal distribution" {
   weights = bell.weights()
-  expect weights.at(50) == 39_894
-  expect weights.at(40) == 24_197
-  expect weights.at(70) == 5399
+  millionths = [50, 40, 70].map(score => (weights.at(score) + 500) / 1000)
+  expect millionths == [39_894, 24_197, 5399]
 }
 
 test "the second hump holds its percentage of the group" {
   shape = Shape { ..bell, main: Hump { center: 80, spread: 50 }, second_percent: 30 }
-  expect (shape.weights().below(40) - 300_000).abs() <= 20
+  expect (shape.weights().below(40) - 300_000_000).abs() <= 1000
 }
 
 test "every shape adds up to the whole group, but for rounding" (shape: Shape) {
-  expect (shape.weights().total() - max_weight).abs() <= score_count / 2
+  expect shape.heights().sum().is_near(1.0, 1e-12)
 }
 
 test "pulling a peak twice as high halves its spread" {
@@ -38,13 +37,5 @@ test "pulling a peak to where it is changes nothing" (before: Shape) {
     var shape = copy before
     shape.pull(part, before.hump(part).center, before.peak(part))
     expect shape == before
-  }
-}
-
-test "every hump has weight at its center, even with only half of the group" {
-  for center in 0..score_count {
-    for spread in min_spread..=max_spread {
-      expect to_weight(Hump { center, spread }.peak() / 2.0) > 0
-    }
   }
 }

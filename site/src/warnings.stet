@@ -12,7 +12,7 @@ table title(flag: Flag) -> Str {
 
 // A column for each score, split between the frauds and the honest, with the flags below.
 pub view RiskStrip() {
-  live chances = misleading.fraud_chances(session.weights, session.desk.people)
+  live chances = misleading.fraud_chances(session.scenario)
 
   <p class="hint">"Who really has each score, given how rare fraud is"</p>
   <svg

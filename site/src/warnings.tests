@@ -8,7 +8,7 @@ with test_tabs
 test "the range that only looks guilty is flagged, until fraud is as common as honesty" {
   tab = open_tab("/")
   expect tab.texts(css("#warnings h3")) == ["Mostly honest: 50–68"]
-  expect tab.texts(css("#warnings b")) == ["7,068 of 7,567", "93.4%"]
+  expect tab.texts(css("#warnings b")) == ["7,067 of 7,566", "93.4%"]
   style = tab.attribute(css(".mark"), "style") else ""
   expect style.contains("left: 50%") and style.contains("width: 19%")
   fill_in(tab, "Fraud rate, %", "50")
