@@ -82,22 +82,23 @@ fn shown_share(figure: Str) -> (F64, Int) {
   (share.replace("<", "").replace(">", "").to_float() else panic("{figure} has no share"), lean)
 }
 
+type Stop = Int where 0 <= it < rarity.stops.size
+
 test "a flag's figures bear out its words at any rate" (
   unusual: SecondPercent,
   disguised: SecondPercent,
+  stop: Stop,
 ) {
   set_time_limit(120s)
   tab = open_tab("/")
   tab.type("Unusual honest people", "{unusual}")
   tab.type("Fraud in disguise", "{disguised}")
-  for stop in 0..rarity.stops.size by 3 {
-    tab.type("How common fraud is", "{stop}")
-    for pair in tab.texts(css("#warnings .backwards b")).chunks(2) {
-      expect shown_share(pair[0]) > shown_share(pair[1])
-    }
+  tab.type("How common fraud is", "{stop}")
+  for pair in tab.texts(css("#warnings .backwards b")).chunks(2) {
+    expect shown_share(pair[0]) > shown_share(pair[1])
+  }
 
-    for pair in tab.texts(css("#warnings li:not(.backwards) b")).chunks(2) {
-      expect shown_share(pair[1]) > (50.0, 0)
-    }
+  for pair in tab.texts(css("#warnings li:not(.backwards) b")).chunks(2) {
+    expect shown_share(pair[1]) > (50.0, 0)
   }
 }
