@@ -1,5 +1,5 @@
 import test_tabs { BrowserTab, css, open_tab }
-import ./helpers { table_rows }
+import ./helpers { fill_in, table_rows }
 
 with test_tabs
 
@@ -216,4 +216,55 @@ test "a second hump narrows as it rises, and keeps its share" {
   expect hump(tab, "Honest second peak") == "Score 78, spread 3.2"
   expect hump(tab, "Honest main peak") == "Score 32, spread 12.0"
   expect table_rows(tab)[2] == "Decline 60–99 20,670 705 21,375 $6,201,000"
+}
+
+test "undoing a rate that was set during a drag moves no curve" {
+  tab = open_tab("/")
+  grab(tab, 66.5, 30.6)
+  point(tab, 56.5, 30.6)
+  tab.press_in("How common fraud is", "right")
+  tab.press("escape")
+  tab.pointer_up()
+  tab.click("Undo")
+  expect hump(tab, "Fraud main peak") == "Score 66, spread 12.0"
+  expect tab.value("Fraud rate, %") == "1" and tab.is_disabled("Undo")
+}
+
+test "a cutoff that's set while the other is dragged is kept" {
+  tab = open_tab("/")
+  grab(tab, 52.0, 50.0)
+  point(tab, 45.0, 50.0)
+  tab.press_in("Decline from", "right")
+  point(tab, 44.0, 50.0)
+  tab.pointer_up()
+  expect zones(tab) == "Accept 0–43, Review 44–60, Decline 61–99"
+}
+
+test "the Undo button drops a drag, so that Escape can't bring back what was undone" {
+  tab = open_tab("/")
+  tab.press_in("Fraud main peak", "left")
+  grab(tab, 65.5, 30.6)
+  point(tab, 56.5, 30.6)
+  tab.press_in("Undo", "enter")
+  tab.press("escape")
+  tab.pointer_up()
+  expect hump(tab, "Fraud main peak") == "Score 66, spread 12.0" and tab.is_enabled("Redo")
+}
+
+// The browser reports no change for a thumb that's let go where it was picked up.
+test "a rate that's slid back to the nearest stop isn't undone along with the next move" {
+  tab = open_tab("/")
+  fill_in(tab, "Fraud rate, %", "1.1")
+  slider = "How common fraud is"
+  box = tab.bounding_box(slider)
+  (thumb, y) = (8.0 + (box.width - 16.0) * 11.0 / 21.0, box.height / 2.0)
+  tab.point_at(slider, thumb, y)
+  tab.pointer_down()
+  tab.point_at(slider, thumb + 40.0, y)
+  tab.point_at(slider, thumb, y)
+  tab.pointer_up()
+  tab.press_in("Fraud main peak", "left")
+  tab.click("Undo")
+  expect hump(tab, "Fraud main peak") == "Score 66, spread 12.0"
+  expect tab.value("Fraud rate, %") == "1"
 }
