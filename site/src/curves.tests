@@ -268,3 +268,79 @@ test "a rate that's slid back to the nearest stop isn't undone along with the ne
   expect hump(tab, "Fraud main peak") == "Score 66, spread 12.0"
   expect tab.value("Fraud rate, %") == "1"
 }
+
+// Where each drag starts and ends, as percentages of the plot. The decline line pushes the other.
+table Gesture  | start_x: F64 | start_y: F64 | end_x: F64 {
+  review_line  | 52.0         | 50.0         | 45.0
+  decline_line | 60.0         | 50.0         | 40.0
+  fraud_peak   | 66.5         | 30.6         | 56.5
+}
+
+type Interruption = rate | field | second_hump | other_cutoff | advice | other_peak | undo | redo
+
+fn interrupt(tab: BrowserTab, gesture: Gesture, interruption: Interruption) {
+  match interruption {
+    :rate => tab.press_in("How common fraud is", "right")
+    :field => fill_in(tab, "Reviewers", "3")
+    :second_hump => tab.press_in("Unusual honest people", "right")
+    :other_cutoff if gesture == :decline_line => tab.press_in("Review from", "home")
+    :other_cutoff => tab.press_in("Decline from", "end")
+    :advice => tab.press_in("Use these cutoffs", "enter")
+    :other_peak => tab.press_in("Honest main peak", "left")
+    :undo => tab.press_in("Undo", "enter")
+    :redo => tab.press_in("Redo", "enter")
+  }
+}
+
+// The page starts with a step to undo and a step to redo.
+fn tab_with_history() -> BrowserTab {
+  tab = open_tab("/")
+  fill_in(tab, "A review", "26")
+  fill_in(tab, "A review", "27")
+  tab.click("Undo")
+  tab
+}
+
+// Every scenario that Redo and Undo reach, after the one that shows.
+fn every_step(tab: BrowserTab) -> List<List<Text>> {
+  var steps: List<List<Text>> = [table_rows(tab) + advice(tab)]
+  while tab.is_enabled("Redo") { tab.click("Redo") }
+  loop {
+    steps.push(table_rows(tab) + advice(tab))
+    if tab.is_disabled("Undo") { return steps }
+    tab.click("Undo")
+  }
+}
+
+// Undo and Redo drop a drag, as Escape does, and a dropped drag leaves no trace.
+test "whatever is done in the middle of a drag counts as if it had come before it" {
+  set_time_limit(240s)
+  (gesture, interruption) = (each(Gesture.all), each(Interruption.all))
+  is_escaped = each(false, true)
+
+  mixed = tab_with_history()
+  grab(mixed, gesture.start_x, gesture.start_y)
+  point(mixed, gesture.end_x + 2.0, gesture.start_y)
+  interrupt(mixed, gesture, interruption)
+  point(mixed, gesture.end_x, gesture.start_y)
+  if is_escaped { mixed.press("escape") }
+  mixed.pointer_up()
+  found = every_step(mixed)
+  mixed.close()
+
+  in_turn = tab_with_history()
+  interrupt(in_turn, gesture, interruption)
+  if not is_escaped and interruption is not :undo | :redo {
+    start_x = match gesture {
+      :review_line => in_turn.value("Review from").to_float() else panic("it's a number")
+      :decline_line => in_turn.value("Decline from").to_float() else panic("it's a number")
+      :fraud_peak => gesture.start_x
+    }
+
+    grab(in_turn, start_x, gesture.start_y)
+    point(in_turn, gesture.end_x, gesture.start_y)
+    in_turn.pointer_up()
+  }
+
+  expect found == every_step(in_turn)
+}
