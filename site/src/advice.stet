@@ -43,10 +43,7 @@ pub view Advice() {
     <button
       class="primary"
       disabled={session.scenario.cutoffs == @advised.cutoffs}
-      on.click={
-        session.preview_cutoffs(@advised.cutoffs)
-        session.settle()
-      }
+      on.click={session.enter(:cutoffs(@advised.cutoffs))}
     >
       "Use these cutoffs"
     </button>

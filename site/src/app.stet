@@ -7,16 +7,16 @@ import ./tradeoff_chart { TradeoffChart }
 import ./verdict { Verdict }
 import ./advice { Advice }
 import ./assumptions { Assumptions }
-import ./curves
 import ./figures { Figures }
 import ./outcome_table { OutcomeTable }
+import ./scenario { Scenario }
 import ./score_chart { ScoreChart }
 import ./session
 
-// Whichever control changes the rate, and whenever, it leaves both curves as they are.
-claim before session.preview(next) {
-  if next.fraud_rate != session.scenario.fraud_rate {
-    next.honest == session.scenario.honest and next.fraud == session.scenario.fraud
+// Whichever control changes the rate, and whenever, that step of the history changes nothing else.
+claim before session.add_step(next) {
+  if next.fraud_rate != session.settled.fraud_rate {
+    next == Scenario { ..session.settled, fraud_rate: next.fraud_rate }
   }
 }
 
@@ -29,12 +29,9 @@ const commands = [
 
 var listener = shortcuts.Listener()
 
-fn cancel_drags() { curves.cancel_drag() }
-
 fn press(event: KeyEvent) {
-  if event.key == "Escape" { cancel_drags() }
+  if event.key == "Escape" { session.drop_drag() }
   shortcut = @listener.press(event, commands) else return
-  cancel_drags()
   match shortcut {
     :undo => session.step_back()
     :redo => session.step_forward()

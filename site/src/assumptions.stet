@@ -1,14 +1,9 @@
 // The fields for everything that isn't dragged.
 import widgets/toasts
-import ./entry { Entry, with_entry }
 import ./rarity
-import ./scenario { Group, Scenario }
-import ./session
+import ./scenario { Group }
+import ./session { enter, slide }
 import ./wording
-
-fn slide(entry: Entry) { session.preview(with_entry(session.scenario, entry)) }
-
-fn enter(entry: Entry) { session.set(with_entry(session.scenario, entry)) }
 
 fn enter_rate(text: Str) {
   if rarity.read_percentage(text) is some(rate) {
@@ -48,10 +43,10 @@ view Rarity() {
 
 view RateControls() {
   // The slider and the field change the rate alone.
-  claim before session.preview(next) {
-    next == Scenario { ..session.scenario, fraud_rate: next.fraud_rate }
-  }
-
+  claim before enter(entry) { entry is :fraud_rate(_) }
+  claim before slide(entry) { entry is :fraud_rate(_) }
+  claim session.start_drag never called and session.continue_drag never called
+  claim session.drop_drag never called
   claim session.step_back never called and session.step_forward never called
 
   live rate = session.scenario.fraud_rate
@@ -66,7 +61,10 @@ view RateControls() {
     max={rarity.stops.size - 1}
     value={rarity.nearest_stop(@rate)}
     on.input={slide(:fraud_rate(rarity.stops[value]))}
-    on.change={session.settle()}
+    on.change={session.finish_slide()}
+    // A thumb that's let go where it was has no change event, though a typed rate has gone to its
+    // stop.
+    on.pointerup={session.finish_slide()}
   />
   <label>
     "Fraud rate, %"
@@ -138,7 +136,7 @@ view SecondHump(group: Group, label: Str) {
       max="50"
       value={@percent}
       on.input={slide(:second_hump(group, value))}
-      on.change={session.settle()}
+      on.change={session.finish_slide()}
     />
   </div>
 }

@@ -9,10 +9,9 @@ import ./shape { Part }
 
 // A handle notes here that it was pressed. The event then bubbles to the plot, which knows where.
 var pressed: Handle? = none
-var drag: Drag? = none
 
 // The share of a group at one score that reaches the top of the chart. Rarity has no say in it.
-live top = @drag?.top else top_for(session.scenario)
+live top = session.drag?.top else top_for(session.scenario)
 
 fn top_for(scenario: Scenario) -> F64 {
   var tallest = 0.04
@@ -29,25 +28,16 @@ fn spot_under(event: PointerEvent) -> Spot {
 
 fn start_drag(event: PointerEvent) {
   handle = @pressed.take() else return
-  if event.button != 0 or @drag is not none { return }
-  (pressed_at, before) = (spot_under(event), session.scenario)
-  @drag = Drag { handle, pointer_id: event.id, pressed_at, before, top: @top }
-}
-
-fn continue_drag(event: PointerEvent) {
-  if @drag is some(drag) and drag.pointer_id == event.id {
-    session.preview(drag.scenario_at(spot_under(event), session.scenario))
-  }
-}
-
-fn finish_drag(event: PointerEvent) {
-  if @drag?.pointer_id != event.id { return }
-  @drag = none
-  session.settle()
-}
-
-pub fn cancel_drag() {
-  if @drag.take() is some(drag) { session.set(drag.dropped(session.scenario)) }
+  if event.button != 0 { return }
+  (pointer, before) = (spot_under(event), session.scenario)
+  session.start_drag(Drag {
+    handle,
+    pointer_id: event.id,
+    pressed_at: pointer,
+    pointer,
+    before,
+    top: @top,
+  })
 }
 
 pub view Curves() {
@@ -55,9 +45,9 @@ pub view Curves() {
     id="plot"
     class="plot"
     on.pointerdown={start_drag(event)}
-    on.pointermove={continue_drag(event)}
-    on.pointerup={finish_drag(event)}
-    on.pointercancel={cancel_drag()}
+    on.pointermove={session.continue_drag(event.id, spot_under(event))}
+    on.pointerup={session.finish_drag(event.id)}
+    on.pointercancel={session.drop_drag()}
   >
     <svg
       viewBox="0 0 100 100"
@@ -123,8 +113,8 @@ view Peak(group: Group, part: Part) {
   live spot = Handle.peak(group, part).spot(session.scenario)
 
   fn nudge(event: KeyEvent) {
-    next = handles.nudged(session.scenario, group, part, event.key) else return
-    if @drag is none { session.set(next) }
+    entry = handles.nudge(session.scenario, group, part, event.key) else return
+    if session.drag?.handle != Handle.peak(group, part) { session.enter(entry) }
     event.prevent_default()
   }
 

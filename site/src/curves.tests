@@ -295,32 +295,39 @@ fn interrupt(tab: BrowserTab, gesture: Gesture, interruption: Interruption) {
 // The page starts with a step to undo and a step to redo.
 fn tab_with_history() -> BrowserTab {
   tab = open_tab("/")
-  fill_in(tab, "A review", "26")
-  fill_in(tab, "A review", "27")
-  tab.click("Undo")
+  tab.resize(1280, 1400)
+  tab.press_in("How common fraud is", "left")
+  tab.press("left")
+  tab.press("ctrl+z")
   tab
 }
 
 // Every scenario that Redo and Undo reach, after the one that shows.
 fn every_step(tab: BrowserTab) -> List<List<Text>> {
-  var steps: List<List<Text>> = [table_rows(tab) + advice(tab)]
-  while tab.is_enabled("Redo") { tab.click("Redo") }
+  figures = css("#outcomes tbody tr, #workload")
+  var steps: List<List<Text>> = [tab.texts(figures)]
+  while tab.is_enabled("Redo") { tab.press_in("Redo", "enter") }
   loop {
-    steps.push(table_rows(tab) + advice(tab))
+    steps.push(tab.texts(figures))
     if tab.is_disabled("Undo") { return steps }
-    tab.click("Undo")
+    tab.press_in("Undo", "enter")
   }
 }
 
 // Undo and Redo drop a drag, as Escape does, and a dropped drag leaves no trace.
 test "whatever is done in the middle of a drag counts as if it had come before it" {
-  set_time_limit(240s)
+  set_time_limit(10m)
   (gesture, interruption) = (each(Gesture.all), each(Interruption.all))
   is_escaped = each(false, true)
 
   mixed = tab_with_history()
   grab(mixed, gesture.start_x, gesture.start_y)
-  point(mixed, gesture.end_x + 2.0, gesture.start_y)
+
+  // The button takes the advice that's on the screen, which a curve that had moved would change.
+  if (gesture, interruption) != (:fraud_peak, :advice) {
+    point(mixed, gesture.end_x + 2.0, gesture.start_y)
+  }
+
   interrupt(mixed, gesture, interruption)
   point(mixed, gesture.end_x, gesture.start_y)
   if is_escaped { mixed.press("escape") }

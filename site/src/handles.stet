@@ -1,7 +1,8 @@
 // The things on the score chart that can be dragged.
+import ./entry { Entry, with_entry }
 import ./histogram { score_count }
 import ./scenario { Group, Scenario }
-import ./shape { Part, max_spread, min_spread }
+import ./shape { Hump, Part, max_spread, min_spread }
 
 pub type Handle = review_line | decline_line | peak(group: Group, part: Part)
 
@@ -19,60 +20,54 @@ pub fn Handle.spot(self, scenario: Scenario) -> Spot {
   }
 }
 
-fn Handle.move_to(self, edit scenario: Scenario, spot: Spot) {
-  cutoff = spot.x.round().to_int_clamped(0, score_count)
-  score = spot.x.floor().to_int_clamped(0, score_count - 1)
+// Whether two scenarios differ in nothing but what this handle moves. That's one hump, or one
+// cutoff, which pushes the other no further than it must.
+spec fn Handle.is_only_change(self, before: Scenario, after: Scenario) -> Bool {
   match self {
-    :review_line => scenario.cutoffs = scenario.cutoffs.reviewing_from(cutoff)
-    :decline_line => scenario.cutoffs = scenario.cutoffs.declining_from(cutoff)
-    :peak(group, part) => scenario.shape(group).pull(part, score, spot.height)
+    :review_line => after == Scenario { ..before, cutoffs: after.cutoffs }
+      and after.cutoffs.decline_from == max(before.cutoffs.decline_from, after.cutoffs.review_from)
+    :decline_line => after == Scenario { ..before, cutoffs: after.cutoffs }
+      and after.cutoffs.review_from == min(before.cutoffs.review_from, after.cutoffs.decline_from)
+    :peak(moved_group, moved_part) => after
+        == Scenario { ..before, honest: after.honest, fraud: after.fraud }
+      and every group: Group {
+        (was, now) = (before.shape(group), after.shape(group))
+        now.second_percent == was.second_percent and every part: Part {
+          (group, part) == (moved_group, moved_part) or now.hump(part) == was.hump(part)
+        }
+      }
   }
-}
-
-// Whether two scenarios differ in nothing but the cutoffs, or the one hump, that this handle moves.
-pub spec fn Handle.is_only_change(self, before: Scenario, after: Scenario) -> Bool {
-  :peak(moved_group, moved_part) = self
-    else return after == Scenario { ..before, cutoffs: after.cutoffs }
-  after == Scenario { ..before, honest: after.honest, fraud: after.fraud } and every group: Group {
-    (was, now) = (before.shape(group), after.shape(group))
-    now.second_percent == was.second_percent and every part: Part {
-      (group, part) == (moved_group, moved_part) or now.hump(part) == was.hump(part)
-    }
-  }
-}
-
-// `scenario`, with this handle where it is in `source`.
-fn Handle.placed_as_in(self, source: Scenario, take scenario: Scenario) -> Scenario {
-  match self {
-    :review_line | :decline_line => scenario.cutoffs = source.cutoffs
-    :peak(group, part) => {
-      edit hump = scenario.shape(group).hump(part)
-      hump = source.shape(group).hump(part)
-    }
-  }
-
-  scenario
 }
 
 // The chart's `top` is held still during a drag, so that a peak stays under the pointer.
-pub data Drag { handle: Handle, pointer_id: Int, pressed_at: Spot, before: Scenario, top: F64 }
-
-// Each move starts again from `before`, so a cutoff that was pushed aside springs back. The rest
-// comes from `current`, since a key or a second finger may have changed it during the drag.
-pub fn Drag.scenario_at(self, pointer: Spot, current: Scenario) -> Scenario {
-  claim @handle.is_only_change(current, result)
-
-  start = @handle.spot(@before)
-  height = min(start.height + pointer.height - @pressed_at.height, @top)
-  var moved = @before
-  @handle.move_to(edit moved, Spot { x: start.x + pointer.x - @pressed_at.x, height })
-  @handle.placed_as_in(moved, current)
+pub data Drag {
+  handle: Handle,
+  pointer_id: Int,
+  pressed_at: Spot,
+  pointer: Spot,
+  before: Scenario,
+  top: F64,
 }
 
-pub fn Drag.dropped(self, current: Scenario) -> Scenario {
-  claim @handle.is_only_change(current, result)
+// What letting go now would enter.
+pub fn Drag.entry(self) -> Entry {
+  claim every scenario: Scenario {
+    @handle.is_only_change(scenario, with_entry(scenario, result))
+  }
 
-  @handle.placed_as_in(@before, current)
+  start = @handle.spot(@before)
+  x = start.x + @pointer.x - @pressed_at.x
+  height = min(start.height + @pointer.height - @pressed_at.height, @top)
+  cutoff = x.round().to_int_clamped(0, score_count)
+  match @handle {
+    :review_line => :review_from(cutoff)
+    :decline_line => :decline_from(cutoff)
+    :peak(group, part) => {
+      var shape = copy @before.shape(group)
+      shape.pull(part, x.floor().to_int_clamped(0, score_count - 1), height)
+      :hump(group, part, shape.hump(part))
+    }
+  }
 }
 
 // How far a key moves a hump's center and its spread.
@@ -85,12 +80,14 @@ table steps_for(key: Str) -> (Int, Int)? {
 }
 
 // Returns none for a key that doesn't move a peak.
-pub fn nudged(take scenario: Scenario, group: Group, part: Part, key: Str) -> Scenario? {
-  claim if result is some(next) { Handle.peak(group, part).is_only_change(old scenario, next) }
+pub fn nudge(scenario: Scenario, group: Group, part: Part, key: Str) -> Entry? {
+  claim if result is some(entry) {
+    Handle.peak(group, part).is_only_change(scenario, with_entry(scenario, entry))
+  }
 
   (sideways, wider) = try steps_for(key)
-  edit hump = scenario.shape(group).hump(part)
-  hump.center = (hump.center + sideways).clamp(0, score_count - 1)
-  hump.spread = (hump.spread + wider).clamp(min_spread, max_spread)
-  scenario
+  hump = scenario.shape(group).hump(part)
+  center = (hump.center + sideways).clamp(0, score_count - 1)
+  spread = (hump.spread + wider).clamp(min_spread, max_spread)
+  Entry.hump(group, part, Hump { center, spread })
 }

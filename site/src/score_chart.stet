@@ -1,7 +1,7 @@
 // The two distributions, with the cutoffs across them.
 import widgets/range_slider { Range, Slider }
 import ./curves { Curves }
-import ./cutoffs { Cutoffs, Decision }
+import ./cutoffs { Decision }
 import ./histogram { score_count }
 import ./session
 import ./warnings { RiskStrip }
@@ -48,11 +48,27 @@ view CutoffSlider() {
   // The widget edits a var of its own, which is kept in step with the scenario.
   var range = Range { low: 0, high: score_count }
 
+  fn show_cutoffs() {
+    span = session.scenario.cutoffs.span(:review)
+    @range = Range { low: span.low, high: span.high }
+  }
+
   task follow_cutoffs {
     restart on session.scenario.cutoffs
 
-    span = session.scenario.cutoffs.span(:review)
-    @range = Range { low: span.low, high: span.high }
+    show_cutoffs()
+  }
+
+  // Only the thumb that moved is entered, since the other may be showing a drag on the chart.
+  fn slide_thumb() {
+    shown = session.scenario.cutoffs
+    if @range.low != shown.review_from {
+      session.slide(:review_from(@range.low))
+    } else if @range.high != shown.decline_from {
+      session.slide(:decline_from(@range.high))
+    }
+
+    show_cutoffs()
   }
 
   <Slider
@@ -62,10 +78,7 @@ view CutoffSlider() {
     high_label="Decline from"
     max={score_count}
     value={edit @range}
-    on.input={session.preview_cutoffs(Cutoffs {
-      review_from: @range.low,
-      decline_from: @range.high,
-    })}
-    on.change={session.settle()}
+    on.input={slide_thumb()}
+    on.change={session.finish_slide()}
   />
 }

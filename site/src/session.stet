@@ -1,14 +1,25 @@
 // The scenario on the page, its history, and what follows from it.
 import extra/undo { History }
-import ./cutoffs { Cutoffs }
+import ./entry { Entry, with_entry }
+import ./handles { Drag, Spot }
 import ./scenario { Scenario }
 import ./stories
 
-pub var scenario = stories.opening
-
-// The scenario as the last finished gesture left it. A whole drag is one step to undo.
+// The scenario as the last finished move left it. Each step of the history is one entry.
 pub var settled = stories.opening
 var history = History<Scenario>.new()
+
+// Moves that are under way are only laid over it, so no step can hold half of one.
+var sliding: Entry? = none
+pub var drag: Drag? = none
+
+live undragged = if @sliding is some(slid) { with_entry(@settled, slid) } else { @settled }
+
+pub live scenario = if @drag is some(held) {
+  with_entry(@undragged, held.entry())
+} else {
+  @undragged
+}
 
 pub live weights = @scenario.weights()
 pub live desk = @scenario.desk()
@@ -18,31 +29,51 @@ pub live advised = @desk.cheapest()
 pub live can_undo = @history.can_undo()
 pub live can_redo = @history.can_redo()
 
-// Shows a change that is still under way. `settle` makes it a step to undo.
-// Every new value comes through here, which the claims about the controls rely on.
-pub fn preview(next: Scenario) { @scenario = next }
-
-pub fn preview_cutoffs(cutoffs: Cutoffs) { preview(Scenario { ..@scenario, cutoffs }) }
-
-pub fn settle() {
-  if @scenario == @settled { return }
+// Every change but Undo and Redo comes through here, which the claim in app.stet relies on.
+fn add_step(next: Scenario) {
+  if next == @settled { return }
   @history.record(@settled)
-  @settled = @scenario
+  @settled = next
 }
 
-pub fn set(next: Scenario) {
-  preview(next)
-  settle()
+pub fn enter(entry: Entry) {
+  finish_slide()
+  add_step(with_entry(@settled, entry))
 }
+
+// Shows a slider's latest value. That carries on the slide that's under way if it wholly replaces
+// it. Otherwise it's from another slider, and starts a step of its own.
+pub fn slide(entry: Entry) {
+  if with_entry(@undragged, entry) != with_entry(@settled, entry) { finish_slide() }
+  @sliding = entry
+}
+
+pub fn finish_slide() {
+  if @sliding.take() is some(slid) { add_step(with_entry(@settled, slid)) }
+}
+
+pub fn start_drag(started: Drag) {
+  if @drag is none { @drag = started }
+}
+
+pub fn continue_drag(pointer_id: Int, pointer: Spot) {
+  if edit @drag is some(held) and held.pointer_id == pointer_id { held.pointer = pointer }
+}
+
+pub fn finish_drag(pointer_id: Int) {
+  if @drag?.pointer_id == pointer_id and @drag.take() is some(held) { enter(held.entry()) }
+}
+
+pub fn drop_drag() { @drag = none }
 
 pub fn step_back() {
-  settle()
+  drop_drag()
+  finish_slide()
   @history.undo(edit @settled)
-  @scenario = @settled
 }
 
 pub fn step_forward() {
-  settle()
+  drop_drag()
+  finish_slide()
   @history.redo(edit @settled)
-  @scenario = @settled
 }

@@ -3,14 +3,12 @@ import test_tabs { BrowserTab, css, open_tab }
 import ./cutoffs { Decision }
 import ./entry { Entry }
 import ./helpers { fill_in }
-import ./histogram { Cutoff }
 import ./outcome_rows { outcome_rows }
-import ./scenario { Group }
 import ./wording
 
 with test_tabs
 
-type Step = enter(Entry) | review_from(Cutoff) | widen(Group) | take_advice | undo | redo
+type Step = enter(Entry) | undo | redo
 type Steps = List<Step> where it.size <= 8
 
 // The scenarios so far, of which the page should show the one at `place`.
@@ -63,6 +61,25 @@ fn enter_in_both(tab: BrowserTab, edit model: Scenario, entry: Entry) {
       fill_in(tab, "A review", "{price}")
       model.prices.review = price
     }
+    :review_from(wanted) => {
+      model.cutoffs.review_from = min(wanted, model.cutoffs.decline_from)
+      tab.type("Review from", "{model.cutoffs.review_from}")
+    }
+    :decline_from(wanted) => {
+      model.cutoffs.decline_from = max(wanted, model.cutoffs.review_from)
+      tab.type("Decline from", "{model.cutoffs.decline_from}")
+    }
+
+    // No field takes a whole pair or a whole hump, so these take the advice and widen a curve.
+    :cutoffs(_) => {
+      best = model.desk().cheapest().cutoffs
+      if best != model.cutoffs { tab.click("Use these cutoffs") }
+      model.cutoffs = best
+    }
+    :hump(group, _, _) => {
+      tab.press_in("{group.label} main peak", "down")
+      model.shape(group).main.spread += 5
+    }
   }
 }
 
@@ -70,18 +87,6 @@ fn step_in_both(tab: BrowserTab, edit timeline: Timeline, step: Step) {
   var next = timeline.current()
   match step {
     :enter(entry) => enter_in_both(tab, edit next, entry)
-    :review_from(wanted) => {
-      next.cutoffs.review_from = min(wanted, next.cutoffs.decline_from)
-      tab.type("Review from", "{next.cutoffs.review_from}")
-    }
-    :widen(group) => {
-      tab.press_in("{group.label} main peak", "down")
-      next.shape(group).main.spread += 5
-    }
-    :take_advice => {
-      next.cutoffs = next.desk().cheapest().cutoffs
-      if next != timeline.current() { tab.click("Use these cutoffs") }
-    }
     :undo => {
       if timeline.place == 0 { return }
       tab.click("Undo")
