@@ -351,3 +351,15 @@ test "whatever is done in the middle of a drag counts as if it had come before i
 
   expect found == every_step(in_turn)
 }
+
+test "a finger that brushes the chart and scrolls doesn't drop the mouse's drag" {
+  tab = open_tab("/")
+  (x, y) = pixels(tab, 95.0, 50.0)
+  grab(tab, 60.0, 50.0)
+  point(tab, 80.0, 50.0)
+  tab.finger_down(css("#plot"), x, y)
+  tab.finger_move(css("#plot"), x, y - 80.0)
+  tab.finger_up()
+  tab.pointer_up()
+  expect zones(tab) == "Accept 0–51, Review 52–79, Decline 80–99"
+}
