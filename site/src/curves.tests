@@ -276,7 +276,17 @@ table Gesture  | start_x: F64 | start_y: F64 | end_x: F64 {
   fraud_peak   | 66.5         | 30.6         | 56.5
 }
 
-type Interruption = rate | field | second_hump | other_cutoff | advice | other_peak | undo | redo
+type Interruption =
+  | rate
+  | field
+  | second_hump
+  | other_cutoff
+  | advice
+  | other_peak
+  | undo
+  | redo
+  | stray_tap
+  | stray_touch_cancelled
 
 fn interrupt(tab: BrowserTab, gesture: Gesture, interruption: Interruption) {
   match interruption {
@@ -289,6 +299,11 @@ fn interrupt(tab: BrowserTab, gesture: Gesture, interruption: Interruption) {
     :other_peak => tab.press_in("Honest main peak", "left")
     :undo => tab.press_in("Undo", "enter")
     :redo => tab.press_in("Redo", "enter")
+    :stray_tap => tab.tap("Honest main peak")
+    :stray_touch_cancelled => {
+      tab.finger_down(css("#plot"), 10.0, 10.0)
+      tab.cancel_touch()
+    }
   }
 }
 
