@@ -47,7 +47,7 @@ pub view Curves() {
     on.pointerdown={start_drag(event)}
     on.pointermove={session.continue_drag(event.id, spot_under(event))}
     on.pointerup={session.finish_drag(event.id)}
-    on.pointercancel={session.drop_drag()}
+    on.pointercancel={session.cancel_drag(event.id)}
   >
     <svg
       viewBox="0 0 100 100"

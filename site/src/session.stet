@@ -64,6 +64,10 @@ pub fn finish_drag(pointer_id: Int) {
   if @drag?.pointer_id == pointer_id and @drag.take() is some(held) { enter(held.entry()) }
 }
 
+pub fn cancel_drag(pointer_id: Int) {
+  if @drag?.pointer_id == pointer_id { drop_drag() }
+}
+
 pub fn drop_drag() { @drag = none }
 
 pub fn step_back() {
