@@ -36,6 +36,7 @@ expect [odds(1), odds(150), odds(4000)] == ["1 in 10,000", "about 1 in 67", "abo
 expect stops[nearest_stop(130)] == 150
 expect read_percentage("1,5 %") == 150 and as_percentage(150) == "1.5"
 expect ["0", "0.005", "50.01", ""].all(text => read_percentage(text) is none)
+expect read_percentage("1%5") is none
 
 test "every rate reads back as it's shown" {
   for rate in 1..=5000 { expect read_percentage(as_percentage(rate)) == rate }
