@@ -8,7 +8,8 @@ pub fn as_percentage(rate: FraudRate) -> Text {
 }
 
 pub fn read_percentage(text: Str) -> FraudRate? {
-  percentage = try Percentage.read(text.replace("%", "").replace(",", ".").trim())
+  number = text.trim().strip_suffix("%") else text
+  percentage = try Percentage.read(number.replace(",", ".").trim())
   FraudRate.of(percentage.units)
 }
 
