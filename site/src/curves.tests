@@ -116,6 +116,12 @@ test "the keyboard moves a peak, and undoes that" {
   expect tab.attribute("Honest main peak", "aria-valuetext") == "Score 31, spread 12.0"
 }
 
+test "with Shift, a key changes a spread by a tenth" {
+  tab = open_tab("/")
+  tab.press_in("Honest main peak", "shift+down")
+  expect hump(tab, "Honest main peak") == "Score 32, spread 12.1"
+}
+
 // Moves a peak by percentages of the plot, to the right and upward.
 fn drag_peak(tab: BrowserTab, label: Str, right: F64, up: F64 = 0.0) {
   (plot, peak) = (tab.bounding_box(css("#plot")), tab.bounding_box(label))
