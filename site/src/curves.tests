@@ -122,6 +122,18 @@ test "with Shift, a key changes a spread by a tenth" {
   expect hump(tab, "Honest main peak") == "Score 32, spread 12.1"
 }
 
+// The plain keys go by five tenths, so these are all the spreads in between, on both sides.
+test "the keys reach any spread that a drag can" {
+  wanted = each(115..=125)
+  tab = open_tab("/")
+  tab.focus("Fraud main peak")
+  for _ in 0..(wanted - 120).abs() {
+    tab.press(if wanted > 120 { "shift+down" } else { "shift+up" })
+  }
+
+  expect hump(tab, "Fraud main peak") == "Score 66, spread {wanted / 10}.{wanted % 10}"
+}
+
 // Moves a peak by percentages of the plot, to the right and upward.
 fn drag_peak(tab: BrowserTab, label: Str, right: F64, up: F64 = 0.0) {
   (plot, peak) = (tab.bounding_box(css("#plot")), tab.bounding_box(label))
