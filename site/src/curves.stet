@@ -113,7 +113,7 @@ view Peak(group: Group, part: Part) {
   live spot = Handle.peak(group, part).spot(session.scenario)
 
   fn nudge(event: KeyEvent) {
-    entry = handles.nudge(session.scenario, group, part, event.key) else return
+    entry = handles.nudge(session.scenario, group, part, event.key, event.shift) else return
     if session.drag?.handle != Handle.peak(group, part) { session.enter(entry) }
     event.prevent_default()
   }

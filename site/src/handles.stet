@@ -70,22 +70,24 @@ pub fn Drag.entry(self) -> Entry {
   }
 }
 
-// How far a key moves a hump's center and its spread.
-table steps_for(key: Str) -> (Int, Int)? {
-  "ArrowLeft"  => (-1, 0)
-  "ArrowRight" => (1, 0)
-  "ArrowUp"    => (0, -5)
-  "ArrowDown"  => (0, 5)
-  else         => none
+// How far a key moves a hump's center and its spread. The fine steps are as fine as a drag's.
+table steps_for(key: Str, is_fine: Bool) -> (Int, Int)? {
+  "ArrowLeft"  | _ => (-1, 0)
+  "ArrowRight" | _ => (1, 0)
+  "ArrowUp"    | false => (0, -5)
+  "ArrowUp"    | true => (0, -1)
+  "ArrowDown"  | false => (0, 5)
+  "ArrowDown"  | true => (0, 1)
+  _ | _        => none
 }
 
 // Returns none for a key that doesn't move a peak.
-pub fn nudge(scenario: Scenario, group: Group, part: Part, key: Str) -> Entry? {
+pub fn nudge(scenario: Scenario, group: Group, part: Part, key: Str, is_fine: Bool) -> Entry? {
   claim if result is some(entry) {
     Handle.peak(group, part).is_only_change(scenario, with_entry(scenario, entry))
   }
 
-  (sideways, wider) = try steps_for(key)
+  (sideways, wider) = try steps_for(key, is_fine)
   hump = scenario.shape(group).hump(part)
   center = (hump.center + sideways).clamp(0, score_count - 1)
   spread = (hump.spread + wider).clamp(min_spread, max_spread)

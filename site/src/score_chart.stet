@@ -18,7 +18,8 @@ pub view ScoreChart() {
       </ul>
     </header>
     <p class="hint">
-      "Drag a curve sideways to move it, or up and down to narrow or widen it. Drag the two cutoffs too."
+      "Drag a curve sideways to move it, or up and down to narrow or widen it. Drag the two cutoffs too. "
+      "A peak also takes the arrow keys, with Shift for fine steps."
     </p>
     <div class="lanes">
       <ZoneLabels/>
