@@ -135,3 +135,12 @@ test "no clicking or typing makes the page panic" {
   tab.run_random_steps(60)
   expect tab.count(css("#outcomes tbody tr")) == 4
 }
+
+test "a reload keeps the committee's scenario" {
+  tab = open_tab("/")
+  tab.press_in("Fraud main peak", "left")
+  fill_in(tab, "Fraud rate, %", "0.37")
+  tab.reload()
+  expect tab.attribute("Fraud main peak", "aria-valuenow") == "65"
+  expect tab.value("Fraud rate, %") == "0.37"
+}
