@@ -8,7 +8,7 @@ import ./wording
 
 with test_tabs
 
-type Step = enter(Entry) | undo | redo
+type Step = enter(Entry) | undo | redo | reload
 type Steps = List<Step> where it.size <= 8
 
 // The scenarios so far, of which the page should show the one at `place`.
@@ -87,6 +87,11 @@ fn step_in_both(tab: BrowserTab, edit timeline: Timeline, step: Step) {
   var next = timeline.current()
   match step {
     :enter(entry) => enter_in_both(tab, edit next, entry)
+    :reload => {
+      tab.reload()
+      timeline = Timeline { scenarios: [next] }
+      return
+    }
     :undo => {
       if timeline.place == 0 { return }
       tab.click("Undo")
@@ -119,7 +124,7 @@ fn expect_shown(tab: BrowserTab, timeline: Timeline) {
   expect tab.is_disabled("Redo") == (timeline.place == timeline.scenarios.size - 1)
 }
 
-test "the table and the advice follow any entries, undoing and redoing" (steps: Steps) {
+test "the table and the advice follow any entries, undoing, redoing and reloading" (steps: Steps) {
   set_time_limit(120s)
   tab = open_tab("/")
   var timeline = Timeline {}
