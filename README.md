@@ -1,6 +1,6 @@
 # Where to Draw the Cutoff
 
-A page for a risk committee that has been told that a fraud score is highly accurate. Drag the honest and fraudulent score curves, set how rare fraud is, and drag two cutoffs that divide the applications into accept, review and decline. The page shows the catches, false alarms, workload and cost, recommends the cheapest cutoffs that the staff can handle, and flags score ranges that mislead. The arrow keys move peaks and cutoffs too, and Escape drops a drag. Nothing is saved, so a reload starts over.
+A page for a risk committee that has been told that a fraud score is highly accurate. Drag the honest and fraudulent score curves, set how rare fraud is, and drag two cutoffs that divide the applications into accept, review and decline. The page shows the catches, false alarms, workload and cost, recommends the cheapest cutoffs that the staff can handle, and flags score ranges that mislead. The arrow keys move peaks and cutoffs too, and Escape drops a drag. A reload keeps the scenario, though not what there was to undo, and a new tab starts over.
 
     stet run --watch    # serves the page
     stet test           # runs the tests, some of them in Chromium

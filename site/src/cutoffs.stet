@@ -1,4 +1,5 @@
 // The two cutoffs, and what they decide for each score.
+import json { Json }
 import ./histogram { Cutoff, Score, score_count }
 
 pub table Decision | label: Str {
@@ -9,6 +10,7 @@ pub table Decision | label: Str {
 
 // When the two are equal, nobody is reviewed.
 pub data Cutoffs { review_from: Cutoff, decline_from: Cutoff } where review_from <= decline_from
+Cutoffs is Json
 
 pub const accept_everyone = Cutoffs { review_from: score_count, decline_from: score_count }
 

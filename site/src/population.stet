@@ -1,4 +1,5 @@
 // A month's applications, and what a pair of cutoffs does to them.
+import json { Json }
 import ./cutoffs { Cutoffs, Decision, Span, decision_for }
 import ./histogram { Amount, Cutoff, Histogram, score_count }
 
@@ -82,6 +83,7 @@ pub fn Outcome.counts(self, decision: Decision) -> Counts {
 pub type Dollars = Int where 0 <= it <= 1_000_000, "Enter whole dollars, from 0 to 1,000,000."
 
 pub data Prices { missed_fraud: Dollars, lost_customer: Dollars, review: Dollars }
+Prices is Json
 
 pub fn Outcome.cost_of(self, decision: Decision, prices: Prices) -> Int {
   match decision {

@@ -1,4 +1,5 @@
 // Everything that the committee can set.
+import json { Json }
 import ./cheapest { Desk }
 import ./cutoffs { Cutoffs }
 import ./histogram { Amount, rounded_share }
@@ -30,6 +31,7 @@ pub data Scenario {
   reviewers: Reviewers,
   caseload: Caseload,
 }
+Scenario is Json { is_saved = true }
 
 pub fn Scenario.shape(self, group: Group) -> edit Shape {
   match group {

@@ -2,12 +2,14 @@
 import extra/undo { History }
 import ./entry { Entry, with_entry }
 import ./handles { Drag, Spot }
+import ./saving
 import ./scenario { Scenario }
 import ./stories
 
 // The scenario as the last finished move left it. Each step of the history is one entry.
-pub var settled = stories.opening
+pub var settled = saving.load() else stories.opening
 var history = History<Scenario>.new()
+pub var is_saved = true
 
 // Moves that are under way are only laid over it, so no step can hold half of one.
 var sliding: Entry? = none
@@ -28,6 +30,12 @@ pub live outcome = @desk.people.outcome(@scenario.cutoffs)
 pub live advised = @desk.cheapest()
 pub live can_undo = @history.can_undo()
 pub live can_redo = @history.can_redo()
+
+task save {
+  restart on @settled
+
+  @is_saved = saving.save(@settled)
+}
 
 // Every change but Undo and Redo comes through here, which the claim in app.stet relies on.
 fn add_step(next: Scenario) {

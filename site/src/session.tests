@@ -149,3 +149,42 @@ test "a reload keeps the committee's scenario" {
   expect tab.attribute("Fraud main peak", "aria-valuenow") == "65"
   expect tab.value("Fraud rate, %") == "0.37"
 }
+
+test "a new tab starts from the opening scenario, and leaves the first tab's alone" {
+  first = open_tab("/")
+  fill_in(first, "Reviewers", "3")
+  second = open_tab("/")
+  expect second.value("Reviewers") == "12"
+  fill_in(second, "Reviewers", "40")
+  first.reload()
+  expect first.value("Reviewers") == "3"
+}
+
+test "a saved scenario that's damaged gives way to the opening one" {
+  tab = open_tab("/")
+  fill_in(tab, "Reviewers", "3")
+  text = tab.stored(:session, "scenario") else panic("it was saved")
+  tab.store(
+    :session,
+    "scenario",
+    each(
+      text.first_bytes(40),
+      text.replace(`"review_from":52`, `"review_from":61`),
+      text.replace(`"spread":120`, `"spread":0`),
+    ),
+  )
+  tab.reload()
+  expect_shown(tab, Timeline {})
+}
+
+test "the page goes on working when nothing can be saved, and says so" {
+  tab = open_tab("/")
+  tab.set_storage_full(true)
+  var timeline = Timeline {}
+  step_in_both(tab, edit timeline, :enter(:reviewers(3)))
+  expect_shown(tab, timeline)
+  expect tab.texts(test_tabs.role(:alert)) == ["Not saved: a reload would lose your changes."]
+  tab.set_storage_full(false)
+  fill_in(tab, "Reviewers", "4")
+  expect tab.count(test_tabs.role(:alert)) == 0
+}

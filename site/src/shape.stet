@@ -1,4 +1,5 @@
 // The shape of one group's scores. It says nothing about how many people are in the group.
+import json { Json }
 import ./histogram { Amount, Histogram, Score, max_weight, score_count }
 
 pub const min_spread = 20
@@ -9,10 +10,12 @@ pub type Spread = Int where min_spread <= it <= max_spread
 
 // A bell curve, which is cut off at both ends of the scale.
 pub data Hump { center: Score, spread: Spread }
+Hump is Json
 
 pub type SecondPercent = Int where 0 <= it <= 50
 
 pub data Shape { main: Hump, second: Hump, second_percent: SecondPercent = 0 }
+Shape is Json
 
 pub type Part = main | second
 
