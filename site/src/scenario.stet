@@ -31,6 +31,7 @@ pub data Scenario {
   reviewers: Reviewers,
   caseload: Caseload,
 }
+
 Scenario is Json { is_saved = true }
 
 pub fn Scenario.shape(self, group: Group) -> edit Shape {

@@ -2,7 +2,7 @@ import ./cheapest { Quote }
 import ./helpers { histogram_with }
 import ./histogram { score_count }
 import ./population { Counts }
-import ./stories { Story, opening }
+import ./stories { opening }
 
 test "the frauds are the nearest whole number to the rate" {
   expect opening.population().everyone() == Counts { honest: 99_000, fraud: 1000 }
@@ -13,7 +13,7 @@ test "the frauds are the nearest whole number to the rate" {
 
 test "the fraud wave swamps reviewers who coped before" {
   expect opening.desk().quote(opening.cutoffs).reviews <= 4800
-  expect Story.wave.scenario().desk().quote(opening.cutoffs).reviews > 4800
+  expect Scenario { ..opening, fraud_rate: 800 }.desk().quote(opening.cutoffs).reviews > 4800
 }
 
 // A slow model, which walks over the scores and uses no running totals. It lists every pair that
