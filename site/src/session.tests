@@ -188,3 +188,27 @@ test "the page goes on working when nothing can be saved, and says so" {
   fill_in(tab, "Reviewers", "4")
   expect tab.count(test_tabs.role(:alert)) == 0
 }
+
+test "a whole slide is one step to undo, on any slider" {
+  tab = open_tab("/")
+  (label, share) = each(
+    ("How common fraud is", 0.52),
+    ("Fraud in disguise", 0.03),
+    ("Review from", 0.52),
+    ("Decline from", 0.6),
+  )
+  (before, box) = (tab.value(label), tab.bounding_box(label))
+  (thumb, y) = (box.width * share, box.height / 2.0)
+  tab.point_at(label, thumb, y)
+  tab.pointer_down()
+  var passed = Set.of([before])
+  for pixels in [20.0, 40.0, 60.0] {
+    tab.point_at(label, if label == "Review from" { thumb - pixels } else { thumb + pixels }, y)
+    passed.add(tab.value(label))
+  }
+
+  tab.pointer_up()
+  expect passed.size == 4
+  tab.click("Undo")
+  expect_shown(tab, Timeline { scenarios: [stories.opening, stories.opening] })
+}
