@@ -1,12 +1,17 @@
 # Where to Draw the Cutoff
 
-A page for a risk committee that has been told that a fraud score is highly accurate. Drag the honest and fraudulent score curves, set how rare fraud is, and drag two cutoffs that divide the applications into accept, review and decline. The page shows the catches, false alarms, workload and cost, recommends the cheapest cutoffs that the staff can handle, and flags score ranges that mislead. The arrow keys move peaks and cutoffs too, and Escape drops a drag. A reload keeps the scenario, though not what there was to undo, and a new tab starts over.
+A page for a risk committee that has been told that a fraud score is highly accurate. Drag the honest and fraudulent score curves, set how rare fraud is, and drag two cutoffs that divide the applications into accept, review and decline. The page shows the catches, false alarms, workload and cost, recommends the cheapest cutoffs that the staff can handle, and flags score ranges that mislead. The arrow keys move peaks and cutoffs too, and with Shift they change a spread in tenths. Escape drops a drag on the chart, though not on a slider. A reload keeps the scenario, though not what there was to undo, and a new tab starts over.
 
     stet run --watch    # serves the page
     stet test           # runs the tests, some of them in Chromium
     stet prove          # proves the claims
 
 It's written in Stet, whose pages are experimental, and it has no server.
+
+## Open questions for the owner
+- **Should a sideways drag keep a curve's height or its spread?** It keeps the height, so that the peak stays under the pointer. Near either end of the scale that widens the curve: fraud dragged from 66 to 90 goes from a spread of 12 to 16.7. The arrow keys keep the spread.
+- **Should a scenario outlast its tab?** It doesn't, so that two tabs can be compared. Keeping it for the next visit would need a Start over button.
+- **Should the advice follow the whole cases or the smooth curves?** It follows the cases, so that it agrees with the table. With only a handful of frauds it then fits their rounding: 77 applications get cutoffs that "cost $0".
 
 ## The model
 - Scores are whole numbers from 0 to 99. A score that equals a cutoff gets the stricter decision.
@@ -15,9 +20,9 @@ It's written in Stet, whose pages are experimental, and it has no server.
 - The cost is that of the accepted frauds, the declined honest customers and the reviews. Idle reviewers cost nothing.
 - Among equally cheap cutoffs, the advice has the fewest reviews, then the highest review cutoff, and then the highest decline cutoff.
 - "Accurate" means the area under the curve of catches against false alarms.
-- A drag moves only what was grabbed, so an entry that's made in the middle of one is kept.
+- A whole drag or slide is one step to undo. Whatever is entered in the middle of a drag on the chart counts as if it had come before it. Undo and Redo drop the drag.
 
-A range of scores can mislead in two ways. Each is looked for in the smooth curves, and is flagged only if the whole cases show it too.
+A range of scores can mislead in two ways. Each is looked for in the smooth curves, and is flagged only if the whole cases show it too. Its percentages get as many decimals as it takes to show the difference.
 - **Mostly honest** is a longest run of scores at each of which fraud's curve is the taller one, but an applicant is more likely honest. It's too slight to flag if it holds under 1% of the fraud curve.
 - **Runs backwards** is a dent in the curve of catches against false alarms, where lower scores are more often fraud than higher ones. A string pulled tight over that curve bridges each dent. The range is the scores under one bridge, split where the dent is deepest. It's too slight to flag if the triangle from its two ends to that point covers under 0.05% of the chart.
 
@@ -29,20 +34,20 @@ These hold for every scenario that the page can hold. Working out the counts, th
 | The Accept, Review and Decline rows each show the honest and fraudulent cases whose scores get that decision. They add up to the All row, which totals the applications. | At the text of the Honest, Fraud and Total cells. The Scores and Cost cells are only tested. |
 | The recommended cutoffs fit the review capacity, and no pair of whole scores that fits costs less. Ties are broken in the order above (cheapest.stet). | At the cutoffs, their cost and their reviews, as numbers. |
 | Changing fraud's rarity changes neither shape. At any rate, each group's count below every cutoff is within half a case of the share that its curve gives. | It takes a curve's weights, which are in billionths, as given. That they're a bell curve is only tested. |
-| The rate's slider and field change nothing but the rate (assumptions.stet), and no control changes both the rate and a curve in one move (app.stet). | It covers changes made through `session.preview`, which today is all but Undo and Redo. It relies on Stet's experimental model of a page. That the rate becomes the one you entered is only tested. |
+| The rate's slider and field enter nothing but a rate (assumptions.stet). Entering a rate changes nothing else, and no other entry changes the rate (entry.stet). No step that's added to the history changes both the rate and anything else (app.stet). | It relies on Stet's experimental model of a page. That Undo and Redo go back and forth over just those steps, and that the rate is the one you typed or slid to, is only tested. |
 | The comparison with your cutoffs is true. The reviewers named in "Staff is the limit" are the fewest who save that much, and no staff saves more. If it says that more would save nothing, that's so (savings.stet). | At which sentence is chosen, and its numbers. |
-| Whatever is flagged is true of the counts, and looking for flags can't panic (misleading.stet). | That every misleading range gets a flag is only tested. |
-| A drag or an arrow key changes nothing but its own hump, or the cutoffs (handles.stet). | Where the hump or the cutoffs end up is only tested. |
+| Whatever is flagged is true of the counts, and looking for flags can't panic (misleading.stet). | At the counts. That every misleading range gets a flag, and the percentages in its words, are only tested. |
+| A drag on the chart, or an arrow key on a peak, changes nothing but its own hump or cutoff. A cutoff pushes the other no further than it must (handles.stet). | Where the hump or the cutoff ends up, and that it moves at all, is only tested. |
 
 No proof says what a view draws, or that session.stet and the views hand these functions the scenario that's on the screen.
 
 ## What's only tested
-- **The page's words and figures.** Page tests compare the table, the advice and the flags with figures that were worked out separately, including during a drag and after a main or a second hump has moved. Another takes drawn entries, key presses, undoing and redoing, and checks the table and the advice against a plain list of scenarios.
+- **The page's words and figures.** Page tests compare the table, the advice and the flags with figures that were worked out separately, including during a drag and after a main or a second hump has moved. Another takes drawn entries, key presses, undoing, redoing and reloading, and checks the table and the advice against a plain list of scenarios. A third interrupts drags with keys, entries, Undo, Redo and a second finger, and checks the whole history.
 - **Finding the flags.** They're compared with a slow model that tries every range, and both thresholds are tried from each side.
 - **The curves.** A hump agrees with a table of the normal distribution. In drawn scenarios, of up to 10,000,000 applications, each count below a cutoff is within 0.505 of a case of what the formula for a bell curve gives.
-- **The rest:** the accuracy, the charts, reading a typed rate, dragging and undo.
+- **The rest:** the accuracy, the charts, reading a typed rate, dragging, undo and saving.
 
 Some guards in the drawing and the sliders, such as that a slider's position is on its scale, are checked at run time. `stet check -v` lists them.
 
 ## Stet's parts
-The page uses the look, data_table, range_slider, shortcuts, toasts, icons and undo. It leaves out tooltips, since a committee at a projector needs the explanations in sight. There's no part for charts, so they are SVG.
+The page uses the look, data_table, range_slider, shortcuts, toasts, icons and undo. It leaves out tooltips, since a committee at a projector needs the explanations in sight. There's no part for charts, so they are SVG. The scenario is saved with plain `Storage`, since with a `storage.slot` the compiler refuses the claims about the rate's controls.
