@@ -63,7 +63,9 @@ view Page() {
 
 view Toolbar() {
   <div class="toolbar">
-    if not session.is_saved { <p role="alert" class="danger">"Not saved: a reload would lose your changes."</p> }
+    if not session.is_saved {
+      <p role="alert" class="danger">"Not saved: a reload would lose your changes."</p>
+    }
     <button class="ghost small" disabled={not session.can_undo} on.click={session.step_back()}>
       <Icon name={icons.undo_2}/>"Undo"
     </button>

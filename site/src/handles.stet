@@ -72,13 +72,13 @@ pub fn Drag.entry(self) -> Entry {
 
 // How far a key moves a hump's center and its spread. The fine steps are as fine as a drag's.
 table steps_for(key: Str, is_fine: Bool) -> (Int, Int)? {
-  "ArrowLeft"  | _ => (-1, 0)
-  "ArrowRight" | _ => (1, 0)
+  "ArrowLeft"  | _     => (-1, 0)
+  "ArrowRight" | _     => (1, 0)
   "ArrowUp"    | false => (0, -5)
-  "ArrowUp"    | true => (0, -1)
+  "ArrowUp"    | true  => (0, -1)
   "ArrowDown"  | false => (0, 5)
-  "ArrowDown"  | true => (0, 1)
-  _ | _        => none
+  "ArrowDown"  | true  => (0, 1)
+  _            | _     => none
 }
 
 // Returns none for a key that doesn't move a peak.
