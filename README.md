@@ -1,6 +1,6 @@
 # Where to Draw the Cutoff
 
-A page for a risk committee that has been told that a fraud score is highly accurate. Drag the honest and fraudulent score curves, set how rare fraud is, and drag two cutoffs that divide the applications into accept, review and decline. The page shows the catches, false alarms, workload and cost, recommends the cheapest cutoffs that the staff can handle, and flags score ranges that mislead. The arrow keys move peaks and cutoffs too, and with Shift they change a spread in tenths. Escape drops a drag on the chart, though not on a slider. A reload keeps the scenario, though not what there was to undo, and a new tab starts over.
+A page for a risk committee that has been told that a fraud score is highly accurate. Drag the honest and fraudulent score curves, set how rare fraud is, and drag two cutoffs that divide the applications into accept, review and decline. The page shows the catches, false alarms, workload and cost, recommends the cheapest cutoffs that the staff can handle, and flags score ranges that mislead. To judge a real score, paste its back-test in place of the drawn curves. The arrow keys move peaks and cutoffs too, and with Shift they change a spread in tenths. Escape drops a drag on the chart, though not on a slider.
 
     stet run --watch    # serves the page
     stet test           # runs the tests, some of them in Chromium
@@ -8,23 +8,38 @@ A page for a risk committee that has been told that a fraud score is highly accu
 
 It's written in Stet, whose pages are experimental, and it has no server.
 
-## Open questions for the owner
-- **Should a sideways drag keep a curve's height or its spread?** It keeps the height, so that the peak stays under the pointer. Near either end of the scale that widens the curve: fraud dragged from 66 to 90 goes from a spread of 12 to 16.7. The arrow keys keep the spread.
-- **Should a scenario outlast its tab?** It doesn't, so that two tabs can be compared. Keeping it for the next visit would need a Start over button.
-- **Should the advice follow the whole cases or the smooth curves?** It follows the cases, so that it agrees with the table. With only a handful of frauds it then fits their rounding: 77 applications get cutoffs that "cost $0".
-
 ## The model
-- Scores are whole numbers from 0 to 99. A score that equals a cutoff gets the stricter decision.
-- Each curve is one or two bell-shaped humps. The counts are expected values in whole cases, and not a random sample.
+- Scores are whole numbers from 0 to 99, and higher is more suspicious. Scores on another scale must be converted first. A score that equals a cutoff gets the stricter decision.
+- Each drawn curve is one or two bell-shaped humps. The counts are expected values in whole cases, and not a random sample.
+- A sideways drag keeps a curve's height, so that the peak stays under the pointer. Near either end of the scale that widens the curve. The arrow keys keep the spread.
 - A review always finds the truth. So a fraud that's reviewed or declined is a catch, and an honest applicant who is reviewed or declined is a false alarm.
-- The cost is that of the accepted frauds, the declined honest customers and the reviews. Idle reviewers cost nothing.
+- The cost is that of the accepted frauds, the declined honest customers and the reviews. Idle reviewers cost nothing. Prices are whole dollars, and may be typed as "$3,000".
+- The advice follows the whole cases, so that it agrees with the table. With only a handful of frauds it fits their rounding: 77 applications get cutoffs that "cost $0". The score chart marks it with dashed lines.
 - Among equally cheap cutoffs, the advice has the fewest reviews, then the highest review cutoff, and then the highest decline cutoff.
 - "Accurate" means the area under the curve of catches against false alarms.
 - A whole drag or slide is one step to undo. Whatever is entered in the middle of a drag on the chart counts as if it had come before it. Undo and Redo drop the drag.
+- A scenario lasts for its tab. A reload keeps it, though not what there was to undo, and a new tab starts over.
 
 A range of scores can mislead in two ways. Each is looked for in the smooth curves, and is flagged only if the whole cases show it too. Its percentages get as many decimals as it takes to show the difference.
 - **Mostly honest** is a longest run of scores at each of which fraud's curve is the taller one, but an applicant is more likely honest. It's too slight to flag if it holds under 1% of the fraud curve.
 - **Runs backwards** is a dent in the curve of catches against false alarms, where lower scores are more often fraud than higher ones. A string pulled tight over that curve bridges each dent. The range is the scores under one bridge, split where the dent is deepest. It's too slight to flag if the triangle from its two ends to that point covers under 0.05% of the chart.
+
+## A back-test
+Each line is a band: lowest score, highest score, honest count, fraud count.
+
+    From,To,Honest,Fraud
+    0,49,9000,20
+    50,99,800,180
+
+- Tabs or commas separate the fields. On a line with tabs, a count may have thousands commas, in groups of three. Blank lines, spaces around fields, tabs at either end of a line, and a first nonblank line with no digits are ignored.
+- Bands come in any order and any widths, and cover each score from 0 to 99 once. Counts are whole, from 0 to 100,000,000, and each group needs at least one case.
+- A paste is taken whole or not at all, and changes nothing but the two shapes. A refusal keeps the text. It names the first bad line, counting every line, or else the lowest score that's missing or covered twice, or else the empty group.
+- A back-test gives both shapes, with each band's cases spread evenly over its scores. At any rate and volume, each group's count below every band's edge is less than one case from the back-test's share, so at its own totals you get back its very counts.
+- The humps are kept behind it, and can't be changed until "Back to drawn curves". Pasting and going back are each one step to undo, and a reload keeps both the back-test and the humps.
+- Its own fraud rate is shown to the nearest 0.01%, halves up. "Use its rate" enters that rounded rate, and is off if that is outside 0.01% to 50%.
+- The advice names each band that a recommended cutoff splits, since it assumes an even spread there.
+- Flags are looked for band by band in the back-test's own counts, so none splits a band. Each says how many of the back-test's own frauds lie in its range.
+- The box offers the back-test in use, in order and with commas. It keeps its text when you go back to drawn curves.
 
 ## What's proved
 These hold for every scenario that the page can hold. Working out the counts, the table's rows and the cheapest cutoffs is proved always to finish with an answer. SPEC.md's three rules come first, and are in site/src/promises.stet.
