@@ -1,5 +1,7 @@
 // The fields for everything that isn't dragged.
 import widgets/toasts
+import ./numerals
+import ./population { Dollars }
 import ./rarity
 import ./scenario { Group }
 import ./session { enter, slide }
@@ -100,27 +102,33 @@ view Costs() {
 
   <section>
     <h2>"Costs, in dollars"</h2>
-    <label>
-      "A missed fraud"
-      <input
-        inputmode="numeric"
-        value={@prices.missed_fraud}
-        on.change={enter(:missed_fraud(value))}
-      />
-    </label>
-    <label>
-      "A lost customer"
-      <input
-        inputmode="numeric"
-        value={@prices.lost_customer}
-        on.change={enter(:lost_customer(value))}
-      />
-    </label>
-    <label>
-      "A review"
-      <input inputmode="numeric" value={@prices.review} on.change={enter(:review(value))}/>
-    </label>
+    <Price
+      label="A missed fraud"
+      price={@prices.missed_fraud}
+      on.enter={enter(:missed_fraud(value))}
+    />
+    <Price
+      label="A lost customer"
+      price={@prices.lost_customer}
+      on.enter={enter(:lost_customer(value))}
+    />
+    <Price label="A review" price={@prices.review} on.enter={enter(:review(value))}/>
   </section>
+}
+
+view Price(label: Str, price: Dollars, on.enter: Dollars) {
+  fn enter_price(text: Str) {
+    if numerals.read_dollars(text) is some(typed) {
+      on.enter(typed)
+    } else {
+      toasts.show("{label}: enter whole dollars, from 0 to 1,000,000.", kind: :error)
+    }
+  }
+
+  <label>
+    {label}
+    <input inputmode="numeric" value="{price}" on.change={enter_price(value)}/>
+  </label>
 }
 
 view SecondHump(group: Group, label: Str) {

@@ -61,6 +61,21 @@ test "each price and the staff's size go where they belong" {
   expect tab.is_visible("That's 7,000 reviews a month.")
 }
 
+test "a cost may have a dollar sign and commas" {
+  tab = open_tab("/")
+  fill_in(tab, "A missed fraud", "$3,000")
+  expect tab.texts(css("#cost .amount")) == ["$774,675"]
+  expect tab.value("A missed fraud") == "3000"
+}
+
+test "a cost with cents is refused, since whole dollars are needed" {
+  tab = open_tab("/")
+  label = each("A missed fraud", "A lost customer", "A review")
+  fill_in(tab, label, "12.50")
+  expect tab.is_visible("{label}: enter whole dollars, from 0 to 1,000,000.")
+  expect tab.texts(css("#cost .amount")) == ["$717,675"] and tab.is_disabled("Undo")
+}
+
 test "an entry that makes no sense changes nothing" {
   tab = open_tab("/")
   label = each("Fraud rate, %", "Applications a month", "Reviewers", "A review")
