@@ -39,6 +39,12 @@ main { display: grid; gap: 0.9rem; grid-template-columns: minmax(0, 1fr) }
 #outcomes tbody tr:last-of-type { font-weight: 650 }
 #outcomes > p { margin-top: 0.7rem }
 
+@media (width < 44rem) {
+  #outcomes table { min-width: 0; font-size: clamp(0.62rem, 3vw, 0.85rem) }
+  #outcomes :is(tr, th, td) { height: auto }
+  #outcomes :is(th, td) { padding: 0.45rem 0.15rem; font-size: inherit; white-space: nowrap }
+}
+
 /* A square drawing, with an axis up its left side and another along its foot. */
 .square { display: grid; grid-template-columns: auto minmax(0, 1fr); gap: 0.3rem 0.45rem; max-width: 24rem; margin: 0 auto 0.5rem }
 .square svg { width: 100%; overflow: visible }

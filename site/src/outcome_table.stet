@@ -17,7 +17,7 @@ pub view OutcomeTable() {
 
   <section class="panel" id="outcomes">
     <header><h2>"Where every application ends up"</h2></header>
-    <data_table.Table table={@table} label="Outcomes"/>
+    <data_table.Table table={@table} label="Outcomes" cards={false}/>
     <p class="hint">
       "Accepting costs you the frauds, declining costs you the honest customers, and each review "
       "has its price. A review is taken to find the truth, so a fraud is caught if it's reviewed "

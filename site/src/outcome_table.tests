@@ -1,4 +1,4 @@
-import test_tabs { open_tab }
+import test_tabs { css, open_tab }
 import ./helpers { fill_in, table_rows }
 
 with test_tabs
@@ -53,4 +53,18 @@ test "the honest people in a curve's far tail are counted" {
   fill_in(tab, "Fraud rate, %", "0.01")
   tab.type("Decline from", "89")
   expect table_rows(tab)[2] == "Decline 89–99 12 28 40 $3,600"
+}
+
+test "on a phone it's still a table, with all of its columns in sight" {
+  tab = open_tab("/")
+  tab.resize(each(320, 390), 800)
+  panel = tab.bounding_box(css("#outcomes"))
+  cells = tab.bounding_boxes(css("#outcomes :is(th, td)"))
+  expect cells.size == 30
+  for row in cells.chunks(6) {
+    expect row.all(cell => cell.y == row[0].y and 0.0 < cell.height < 40.0)
+    expect row[5].x + row[5].width <= panel.x + panel.width - 16.0
+  }
+
+  expect not tab.overflows_horizontally(css("html"))
 }

@@ -8,3 +8,7 @@
 .axis { position: relative; height: 1.2rem; font-size: 0.75rem; color: var(--muted-foreground) }
 .axis span { position: absolute; translate: -50% }
 header + .hint { margin: -0.5rem 0 0.6rem }
+
+@media (width < 23rem) {
+  .zone-label b { display: block }
+}
