@@ -10,6 +10,8 @@ table title(flag: Flag) -> Str {
   :backwards(_, _)  => "Runs backwards"
 }
 
+fn heading(flag: Flag) -> Text { "{title(flag)}: {scores(flag.span())}" }
+
 // A column for each score, split between the frauds and the honest, with the flags below.
 pub view RiskStrip() {
   live chances = misleading.fraud_chances(session.scenario)
@@ -35,11 +37,13 @@ pub view RiskStrip() {
       <a
         href="#warnings"
         class="mark"
+        title={heading(flag)}
+        aria-label={heading(flag)}
         class.backwards={flag is :backwards(_, _)}
         style.left="{span.low}%"
         style.width="{span.high - span.low}%"
       >
-        "⚠ {title(flag)}"
+        <span>"⚠"</span>" "<span>{title(flag)}</span>
       </a>
     }
   </div>
@@ -56,7 +60,7 @@ pub view Warnings() {
     <ul>
       for i, flag in @flags key i {
         <li class.backwards={flag is :backwards(_, _)}>
-          <h3>"{title(flag)}: {scores(flag.span())}"</h3>
+          <h3>{heading(flag)}</h3>
           <Explanation flag={flag}/>
         </li>
       }

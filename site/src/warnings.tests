@@ -102,3 +102,19 @@ test "a flag's figures bear out its words at any rate" (
     expect shown_share(pair[1]) > (50.0, 0)
   }
 }
+
+test "a mark shows its sign and its title whole, or not at all" {
+  tab = open_tab("/")
+  (width, rate, pieces_shown) = each((1440, "1", 2), (390, "1", 1), (390, "44.07", 0))
+  tab.resize(width, 900)
+  fill_in(tab, "Fraud rate, %", rate)
+  mark = tab.bounding_box(css(".mark"))
+  shown = tab.bounding_boxes(css(".mark span")).filter(piece => piece.overlaps(mark))
+  expect shown.size == pieces_shown
+  for piece in shown {
+    expect mark.x <= piece.x and piece.x + piece.width <= mark.x + mark.width
+    expect piece.y + piece.height <= mark.y + mark.height
+  }
+
+  expect [tab.name_of(css(".mark"))] == tab.texts(css("#warnings h3"))
+}
