@@ -1,4 +1,4 @@
-import test_tabs { css, open_tab }
+import test_tabs { BrowserTab, css, open_tab }
 
 with test_tabs
 
@@ -18,4 +18,40 @@ test "each curve peaks at its own center, and the true size is a 99th as high" {
   expect (tab.attribute(css(".curve.honest .line"), "d") else "").contains("L32.50,30.50")
   expect (tab.attribute(css(".curve.fraud .line"), "d") else "").contains("L66.50,30.56")
   expect (tab.attribute(css(".true-size"), "d") else "").contains("L66.50,99.30")
+}
+
+// A browser runs the center of a 16 pixel thumb from 8 pixels inside one end to 8 inside the other.
+fn thumb_center(tab: BrowserTab, label: Str) -> F64 {
+  [some(low), some(high)] = ["min", "max"].map(name => tab.attribute(label, name)?.to_float())
+    else panic("a slider has two ends")
+  value = tab.value(label).to_float() else panic("it's a number")
+  box = tab.bounding_box(label)
+  box.x + 8.0 + if high == low { 0.0 } else { (box.width - 16.0) * (value - low) / (high - low) }
+}
+
+test "each thumb is centered on its cutoff line" {
+  tab = open_tab("/")
+  tab.resize(each(390, 1440), 900)
+  for (review_from, decline_from) in [(52, 60), (0, 100), (0, 0), (30, 31), (100, 100)] {
+    tab.type("Decline from", "100")
+    tab.type("Review from", "{review_from}")
+    tab.type("Decline from", "{decline_from}")
+    zone = tab.bounding_box(css(".zone.review"))
+    expect thumb_center(tab, "Review from").is_near(zone.x, 0.5)
+    expect thumb_center(tab, "Decline from").is_near(zone.x + zone.width, 0.5)
+  }
+}
+
+test "either thumb can be grabbed when the two meet" {
+  tab = open_tab("/")
+  tab.type("Decline from", "52")
+  (side, moved, still) =
+    each((-1.0, "Review from", "Decline from"), (1.0, "Decline from", "Review from"))
+  box = tab.bounding_box(css(".cutoff-slider"))
+  x = thumb_center(tab, moved) - box.x
+  tab.point_at(css(".cutoff-slider"), x + 4.0 * side, box.height / 2.0)
+  tab.pointer_down()
+  tab.point_at(css(".cutoff-slider"), x + 60.0 * side, box.height / 2.0)
+  tab.pointer_up()
+  expect tab.value(moved) != "52" and tab.value(still) == "52"
 }
