@@ -33,6 +33,7 @@ main { display: grid; gap: 0.9rem; grid-template-columns: minmax(0, 1fr) }
 .legend li { display: flex; gap: 0.3rem; align-items: center; margin: 0 }
 .swatch { flex: none; width: 0.75rem; height: 0.75rem; border-radius: 3px; background: var(--tone) }
 .swatch.pale { border: 1.5px solid var(--tone); background: color-mix(in srgb, var(--tone) 20%, transparent) }
+.swatch.dashed { width: 0; height: 0.9rem; border-left: 2px dashed; border-radius: 0 }
 .toolbar { display: flex; flex-wrap: wrap; align-items: center; gap: 0.15rem }
 
 #outcomes { --row-background: var(--sheet) }

@@ -19,6 +19,16 @@ path { vector-effect: non-scaling-stroke; stroke-linejoin: round }
   background: var(--tone); color: var(--sheet);
 }
 
+/* The advice is dashed, and its tags hang below the grips, each at its own depth. */
+.advised { position: absolute; inset-block: 0; margin-left: -1px; border-left: 2px dashed var(--tone); pointer-events: none }
+.advised.review { --tag: 45% }
+.advised.decline { --tag: calc(45% + 1.3rem) }
+.advised span {
+  position: absolute; z-index: 1; top: var(--tag); left: -1px; translate: -50%; padding: 0 0.25rem;
+  border: 1px dashed var(--tone); border-radius: 4px; background: var(--sheet);
+  font-size: 0.72rem; font-weight: 600; line-height: 1rem; color: var(--tone-text);
+}
+
 .peak { position: absolute; z-index: 2; width: 32px; height: 32px; translate: -50% 50%; border-radius: 50%; cursor: move; touch-action: none }
 .peak::before { content: ""; position: absolute; inset: 7px; border: 3px solid var(--tone); border-radius: 50%; background: var(--sheet) }
 .peak:hover::before, .cutoff:hover .grip { box-shadow: 0 0 0 5px color-mix(in srgb, var(--tone) 25%, transparent) }

@@ -62,6 +62,8 @@ pub view Curves() {
       for group in Group.all { <Curve group={group}/> }
       <TrueSize/>
     </svg>
+    <AdvisedLine decision={:review}/>
+    <AdvisedLine decision={:decline}/>
     <CutoffLine handle={:review_line} decision={:review}/>
     <CutoffLine handle={:decline_line} decision={:decline}/>
     for group in Group.all {
@@ -94,6 +96,19 @@ view TrueSize() {
   live size = F64(@rate) / F64(10_000 - @rate)
 
   <path class="true-size fraud" d={plot.area(session.scenario.fraud.heights(), @top / @size)}/>
+}
+
+view AdvisedLine(decision: Decision) {
+  live cutoff = session.advised.cutoffs.span(decision).low
+
+  <div
+    class="advised {decision.name}"
+    role="img"
+    aria-label="Recommended: {decision.name} from {@cutoff}"
+    style.left="{@cutoff}%"
+  >
+    <span>"{@cutoff}"</span>
+  </div>
 }
 
 // The keyboard moves a cutoff by the slider below the chart.

@@ -15,6 +15,7 @@ pub view ScoreChart() {
         <li class="honest"><span class="swatch pale"></span>"Honest"</li>
         <li class="fraud"><span class="swatch pale"></span>"Fraud, magnified"</li>
         <li class="fraud"><span class="swatch"></span>"Fraud, true size"</li>
+        <li><span class="swatch dashed"></span>"Recommended cutoffs"</li>
       </ul>
     </header>
     <p class="hint">

@@ -1,4 +1,5 @@
 import test_tabs { BrowserTab, css, open_tab }
+import ./helpers { fill_in }
 
 with test_tabs
 
@@ -18,6 +19,17 @@ test "each curve peaks at its own center, and the true size is a 99th as high" {
   expect (tab.attribute(css(".curve.honest .line"), "d") else "").contains("L32.50,30.50")
   expect (tab.attribute(css(".curve.fraud .line"), "d") else "").contains("L66.50,30.56")
   expect (tab.attribute(css(".true-size"), "d") else "").contains("L66.50,99.30")
+}
+
+test "the recommended cutoffs are marked beside ours, and follow the advice" {
+  tab = open_tab("/")
+  expect tab.texts(css(".advised")) == ["53", "71"]
+  expect tab.name_of(css(".advised.decline")) == "Recommended: decline from 71"
+  lines = [".advised.review", ".advised.decline", ".cutoff.review", ".cutoff.decline"]
+  expect lines.map(line => tab.attribute(css(line), "style") else "")
+    == ["left: 53%;", "left: 71%;", "left: 52%;", "left: 60%;"]
+  fill_in(tab, "Reviewers", "0")
+  expect tab.texts(css(".advised")) == ["60", "60"]
 }
 
 // A browser runs the center of a 16 pixel thumb from 8 pixels inside one end to 8 inside the other.
