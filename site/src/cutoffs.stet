@@ -22,6 +22,7 @@ pub spec fn decision_for(cutoffs: Cutoffs, score: Score) -> Decision {
 
 // The scores from `low` up to, but not including, `high`.
 pub data Span { low: Cutoff, high: Cutoff } where low <= high
+Span is Json
 
 pub fn Cutoffs.span(self, decision: Decision) -> Span {
   claim every score: Score {

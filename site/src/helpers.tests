@@ -1,4 +1,6 @@
 import test_tabs { BrowserTab, css }
+import ./backtest { Band, Cases }
+import ./cutoffs { Span }
 import ./histogram { Amount, Histogram, Score, score_count }
 import ./population { Population, Prices }
 
@@ -18,6 +20,27 @@ pub fn small_town() -> Population {
 }
 
 pub const town_prices = Prices { missed_fraud: 1000, lost_customer: 100, review: 10 }
+
+pub fn band(lowest: Int, highest: Int, honest: Cases, fraud: Cases) -> Band {
+  Band { span: Span { low: lowest, high: highest + 1 }, honest, fraud }
+}
+
+// Generated bands would hardly ever fit together, so tests generate where each one starts.
+pub data Sketch { starts: List<(Score, Cases, Cases)> }
+
+// These are in order, and always make a back-test.
+pub fn Sketch.bands(self) -> List<Band> {
+  counts = Map.of([(Score(0), Cases(0), Cases(0))] + @starts, it => (Int(it.0), (it.1, it.2)))
+  edges = counts.keys().sorted() + [score_count]
+  var bands = List.filled_by(counts.size, i => {
+    (honest, fraud) = counts.get(edges[i]) else panic("a band starts there")
+    band(edges[i], edges[i + 1] - 1, honest, fraud)
+  })
+
+  if bands.all(it => it.honest == 0) { bands[0].honest = 1 }
+  if bands.all(it => it.fraud == 0) { bands[bands.size - 1].fraud = 1 }
+  bands
+}
 
 pub fn fill_in(tab: BrowserTab, label: Str, text: Str) {
   tab.type(label, text)
