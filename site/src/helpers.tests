@@ -21,6 +21,20 @@ pub fn small_town() -> Population {
 
 pub const town_prices = Prices { missed_fraud: 1000, lost_customer: 100, review: 10 }
 
+pub const backtest_a = """
+  From,To,Honest,Fraud
+  0,9,61000,120
+  10,19,17000,80
+  20,29,8500,60
+  30,39,5000,80
+  40,49,3200,100
+  50,59,2000,140
+  60,69,1200,180
+  70,79,650,260
+  80,89,330,380
+  90,99,120,600
+  """
+
 pub fn band(lowest: Int, highest: Int, honest: Cases, fraud: Cases) -> Band {
   Band { span: Span { low: lowest, high: highest + 1 }, honest, fraud }
 }
