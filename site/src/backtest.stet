@@ -1,13 +1,15 @@
 // A real score's record: how many honest and fraudulent cases fell in each band of scores.
 import json { Json }
 import ./cutoffs { Span }
-import ./histogram { Score, score_count }
+import ./histogram { Amount, Histogram, Score, max_weight, rounded_share, score_count }
 import ./scenario { Group }
 
 pub type Cases = Int where 0 <= it <= 100_000_000
 
 pub data Band { span: Span, honest: Cases, fraud: Cases } where span.low < span.high
 Band is Json
+
+pub fn Band.width(self) -> Int { @span.high - @span.low }
 
 pub fn Band.cases(self, group: Group) -> Cases {
   match group {
@@ -47,4 +49,36 @@ pub fn Backtest.of(take bands: List<Band>) -> Backtest {
     (_, 0) => fail Flaw.no_frauds
     else => Backtest { bands }
   }
+}
+
+// Shares out `count` whole cases as the group's own are, and evenly over each band's scores. It's
+// the running totals that are rounded, each straight from the exact share.
+pub fn Backtest.scaled_to(self, group: Group, count: Amount) -> Histogram {
+  whole = total(@bands, group)
+  var totals: List<Amount> = [0], before = 0
+  for band in @bands {
+    for step in 1..=band.width() {
+      part = before * band.width() + band.cases(group) * step
+      totals.push(rounded_share(count, part, whole * band.width()))
+    }
+
+    before += band.cases(group)
+  }
+
+  Histogram.of_totals(totals)
+}
+
+// These are as fine as a drawn curve's. They're a whole multiple of the group's own cases, so each
+// band's share is exact, and rounding can't make or break a tie between two bands.
+pub fn Backtest.weights(self, group: Group) -> Histogram {
+  whole = total(@bands, group)
+  @scaled_to(group, whole * max_weight.ceil_div(whole))
+}
+
+// The share of the group at each score.
+pub fn Backtest.heights(self, group: Group) -> List<F64> {
+  whole = total(@bands, group)
+  @bands.flat_map(band => {
+    List.filled(band.width(), F64(band.cases(group)) / F64(whole * band.width()))
+  })
 }

@@ -44,3 +44,35 @@ test "bands that make no back-test aren't read from what was saved" {
   )
   expect json.try_decode<Backtest>(text.replace(right, wrong)) is none
 }
+
+test "a band's cases are spread evenly, and a half is rounded up" {
+  backtest = Backtest.of([band(0, 2, 5, 1), band(3, 3, 0, 0), band(4, 99, 1, 1)])
+  cases = backtest.scaled_to(:honest, 9)
+  expect List.filled_by(5, cutoff => cases.below(cutoff)) == [0, 3, 5, 8, 8]
+  expect backtest.heights(:fraud)[2..5] == [1.0 / 6.0, 0.0, 1.0 / 192.0]
+}
+
+// The slow model adds up a share of a band for each score, in floats.
+test "below every cutoff, the cases are what the bands give" (sketch: Sketch, count: u32) {
+  (bands, group) = (sketch.bands(), each(Group.all))
+  cases = Backtest.of(bands).scaled_to(group, count)
+  var so_far = 0.0
+  for it in bands {
+    for score in it.span.low..it.span.high {
+      so_far += F64(it.cases(group)) / F64(it.span.high - it.span.low)
+      expected = F64(count) * so_far / F64(total(bands, group))
+      expect F64(cases.below(score + 1)).is_near(expected, 0.5001)
+    }
+  }
+}
+
+test "at its own totals, even the largest back-test gives back its very counts" (sketch: Sketch) {
+  full = List.filled_by(score_count, score => band(score, score, 100_000_000, 100_000_000 - score))
+  (bands, group) = (each(sketch.bands(), full), each(Group.all))
+  (backtest, whole) = (Backtest.of(bands), total(bands, group))
+  (cases, weights) = (backtest.scaled_to(group, whole), backtest.weights(group))
+  for it in bands {
+    expect cases.between(it.span.low, it.span.high) == it.cases(group)
+    expect weights.between(it.span.low, it.span.high) == it.cases(group) * (weights.total() / whole)
+  }
+}

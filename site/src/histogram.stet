@@ -8,12 +8,12 @@ pub type Score = Int where 0 <= it < score_count
 // A cutoff lies just below the score of the same number, so 100 lies above every score.
 pub type Cutoff = Int where 0 <= it <= score_count
 
-// The weight of a whole curve. It's a hundred times the most applications that there can be, so
-// that rounding a weight can't lose a case.
+// The weight of a whole drawn curve. It's a hundred times the most applications that there can be,
+// so that rounding a weight can't lose a case.
 pub const max_weight = 1_000_000_000
 
-// A number of cases, or a weight.
-pub type Amount = Int where 0 <= it <= max_weight
+// A number of cases, or a weight. The most is a back-test's, with a full band for each score.
+pub type Amount = Int where 0 <= it <= 10_000_000_000
 
 // It keeps running totals, so that any range of scores is one subtraction.
 pub type Histogram { totals: List<Amount> }
@@ -30,6 +30,14 @@ pub fn Histogram.of(weights: [Amount]) -> Histogram {
 
   var totals: List<Amount> = [0]
   for score, weight in weights { totals.push(totals[score] + weight) }
+  Histogram { totals }
+}
+
+pub fn Histogram.of_totals(take totals: List<Amount>) -> Histogram {
+  require totals.size == score_count + 1 and totals[0] == 0
+  require every score in 0..score_count { totals[score] <= totals[score + 1] }
+  claim every cutoff: Cutoff { result.below(cutoff) == old totals[cutoff] }
+
   Histogram { totals }
 }
 
@@ -68,10 +76,10 @@ pub spec fn has_shape(cases: Histogram, shape: Histogram) -> Bool {
 }
 
 // The whole number nearest to `part / whole` of `count`. A half is rounded up.
-pub fn rounded_share(count: Amount, part: Amount, whole: Amount) -> Amount {
+pub fn rounded_share(count: Amount, part: Size, whole: Size) -> Amount {
   require part <= whole and whole > 0
   claim -whole < 2 * (result * whole - count * part) <= whole
   claim result <= count
 
-  (2 * count * part + whole) / (2 * whole)
+  Amount((2 * i128(count) * part + whole) / (2 * whole))
 }
