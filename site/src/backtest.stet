@@ -51,6 +51,8 @@ pub fn Backtest.of(take bands: List<Band>) -> Backtest {
   }
 }
 
+pub fn Backtest.spans(self) -> List<Span> { @bands.map(band => band.span) }
+
 // Shares out `count` whole cases as the group's own are, and evenly over each band's scores. It's
 // the running totals that are rounded, each straight from the exact share.
 pub fn Backtest.scaled_to(self, group: Group, count: Amount) -> Histogram {

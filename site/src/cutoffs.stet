@@ -24,6 +24,21 @@ pub spec fn decision_for(cutoffs: Cutoffs, score: Score) -> Decision {
 pub data Span { low: Cutoff, high: Cutoff } where low <= high
 Span is Json
 
+pub fn Span.is_split_by(self, cutoff: Cutoff) -> Bool { @low < cutoff < @high }
+
+// A back-test says nothing finer than its bands. A drawn curve has a band for each score.
+pub const single_scores = List.filled_by(score_count, score => Span { low: score, high: score + 1 })
+
+// Whether some bands are in order, and cover each score once.
+pub spec fn cover_the_scores(bands: [Span]) -> Bool {
+  bands.size > 0
+    and bands[0].low == 0
+    and bands[bands.size - 1].high == score_count
+    and every i in 0..bands.size {
+      bands[i].low < bands[i].high and (i == 0 or bands[i].low == bands[i - 1].high)
+    }
+}
+
 pub fn Cutoffs.span(self, decision: Decision) -> Span {
   claim every score: Score {
     (result.low <= score < result.high) == (decision_for(self, score) == decision)

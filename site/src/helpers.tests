@@ -1,5 +1,5 @@
 import test_tabs { BrowserTab, css }
-import ./backtest { Band, Cases }
+import ./backtest { Backtest, Band, Cases }
 import ./cutoffs { Span }
 import ./histogram { Amount, Histogram, Score, score_count }
 import ./population { Population, Prices }
@@ -37,6 +37,10 @@ pub const backtest_a = """
 
 pub fn band(lowest: Int, highest: Int, honest: Cases, fraud: Cases) -> Band {
   Band { span: Span { low: lowest, high: highest + 1 }, honest, fraud }
+}
+
+pub fn weights_of(backtest: Backtest) -> Population {
+  Population { honest: backtest.weights(:honest), fraud: backtest.weights(:fraud) }
 }
 
 // Generated bands would hardly ever fit together, so tests generate where each one starts.

@@ -1,7 +1,8 @@
 // Finds the ranges where a score doesn't mean what it seems to. They're looked for in the smooth
 // weights, so that rounding to whole cases can't invent one, and then confirmed in the counts.
-import ./cutoffs { Span }
-import ./histogram { Score, max_weight, score_count }
+// The search goes a band at a time, and the two groups' weights may have different totals.
+import ./cutoffs { Span, cover_the_scores }
+import ./histogram { max_weight, score_count }
 import ./population { Population }
 import ./scenario { Scenario }
 
@@ -12,10 +13,14 @@ pub type Flag =
   | backwards(lower: Span, higher: Span)
 
 // A range that holds under 1% of the fraud curve is too slight to mention.
-const least_fraud_weight = max_weight / 100
+fn holds_enough_fraud(weights: Population, span: Span) -> Bool {
+  100 * weights.within(span).fraud >= weights.fraud.total()
+}
 
 // So is a dent whose area is under 0.05% of the chart of catches against false alarms.
-const least_dent = max_weight * max_weight / 1000
+fn is_deep_enough(weights: Population, lower: Span, higher: Span) -> Bool {
+  1000 * dent(weights, lower, higher) >= i128(weights.honest.total()) * weights.fraud.total()
+}
 
 pub fn Flag.span(self) -> Span {
   match self {
@@ -25,10 +30,15 @@ pub fn Flag.span(self) -> Span {
 }
 
 // What the page says of a flag.
-spec fn Flag.is_true(self, weights: Population, people: Population) -> Bool {
+spec fn Flag.is_true(self, weights: Population, people: Population, bands: [Span]) -> Bool {
   match self {
     :mostly_honest(span) => 2 * people.within(span).honest > people.within(span).total()
-      and every score in span.low..span.high { weights.fraud.at(score) > weights.honest.at(score) }
+      and every band in bands {
+        if span.low <= band.low < span.high {
+          weights.within(band).fraud * weights.honest.total()
+            > weights.within(band).honest * weights.fraud.total()
+        }
+      }
     :backwards(lower, higher) => {
       (below, above) = (people.within(lower), people.within(higher))
       lower.high == higher.low and below.fraud * above.total() > above.fraud * below.total()
@@ -36,25 +46,26 @@ spec fn Flag.is_true(self, weights: Population, people: Population) -> Bool {
   }
 }
 
-pub fn flags(weights: Population, people: Population) -> List<Flag> {
+pub fn flags(weights: Population, people: Population, bands: [Span]) -> List<Flag> {
+  proved require cover_the_scores(bands)
   claim never panics
-  claim every flag in result { flag.is_true(weights, people) }
+  claim every flag in result { flag.is_true(weights, people, bands) }
 
   var found = List<Flag>()
-  for pool in pools(weights) {
-    invariant every flag in found { flag.is_true(weights, people) }
+  for pool in pools(weights, bands) {
+    invariant every flag in found { flag.is_true(weights, people, bands) }
 
-    (lower, higher) = worst_split(weights, pool) else continue
-    if dent(weights, lower, higher) >= least_dent and dent(people, lower, higher) > 0 {
+    (lower, higher) = worst_split(weights, pool, bands) else continue
+    if is_deep_enough(weights, lower, higher) and dent(people, lower, higher) > 0 {
       found.push(:backwards(lower, higher))
     }
   }
 
-  for span in runs(score => only_looks_guilty(weights, people, score)) {
-    invariant every flag in found { flag.is_true(weights, people) }
+  for span in runs(bands, band => only_looks_guilty(weights, people, band)) {
+    invariant every flag in found { flag.is_true(weights, people, bands) }
 
     counts = people.within(span)
-    if weights.within(span).fraud >= least_fraud_weight and counts.honest > counts.fraud {
+    if holds_enough_fraud(weights, span) and counts.honest > counts.fraud {
       found.push(:mostly_honest(span))
     }
   }
@@ -62,55 +73,41 @@ pub fn flags(weights: Population, people: Population) -> List<Flag> {
   found.sorted_by(flag => flag.span().low)
 }
 
-fn only_looks_guilty(weights: Population, people: Population, score: Score) -> Bool {
-  (honest, fraud) = (weights.honest.at(score), weights.fraud.at(score))
+fn only_looks_guilty(weights: Population, people: Population, band: Span) -> Bool {
+  // These are each group's share, over one denominator.
+  honest = i128(weights.within(band).honest) * weights.fraud.total()
+  fraud = i128(weights.within(band).fraud) * weights.honest.total()
   fraud > honest and honest * people.honest.total() > fraud * people.fraud.total()
 }
 
-// The longest runs of scores that pass the test.
-fn runs(passes: fn(Score) -> Bool) -> List<Span> {
-  claim every span in result {
-    every score in span.low..span.high { passes(score) }
-  }
-
+// The longest runs of bands that pass the test.
+fn runs(bands: [Span], passes: fn(Span) -> Bool) -> List<Span> {
   var found = List<Span>(), low = 0
-  for high in 0..=score_count {
-    invariant every span in found {
-      every score in span.low..span.high { passes(score) }
-    }
-
-    invariant every score in low..high { score < score_count and passes(score) }
-
-    if high < score_count and passes(high) { continue }
-    if low < high { found.push(Span { low, high }) }
-    low = high + 1
+  for band in bands {
+    if passes(band) { continue }
+    if low < band.low { found.push(Span { low, high: band.low }) }
+    low = band.high
   }
 
+  if low < score_count { found.push(Span { low, high: score_count }) }
   found
 }
 
 // This is positive if `lower` has the greater share of fraud. It's twice the area of the dent that
 // the two ranges then put in the curve of catches against false alarms.
-fn dent(people: Population, lower: Span, higher: Span) -> Int {
+fn dent(people: Population, lower: Span, higher: Span) -> i128 {
   (below, above) = (people.within(lower), people.within(higher))
-  below.fraud * above.honest - above.fraud * below.honest
+  i128(below.fraud) * above.honest - i128(above.fraud) * below.honest
 }
 
-// Merges neighboring scores until the share of fraud rises from each pool to the next. Wherever the
+// Merges neighboring bands until the share of fraud rises from each pool to the next. Wherever the
 // score runs backwards then lies inside one pool.
-fn pools(weights: Population) -> List<Span> {
-  claim every pool in result { pool.low < pool.high }
-
+fn pools(weights: Population, bands: [Span]) -> List<Span> {
   var found = List<Span>()
-  for score in 0..score_count {
-    invariant every earlier in found { earlier.low < earlier.high <= score }
-
-    var pool = Span { low: score, high: score + 1 }
+  for band in bands {
+    var pool = band
     if weights.within(pool).total() == 0 { continue }
     while found.last() is some(previous) and dent(weights, previous, pool) >= 0 {
-      invariant every earlier in found { earlier.low < earlier.high <= score }
-      invariant pool.low < pool.high and pool.high == score + 1
-
       pool.low = previous.low
       _ = found.pop()
     }
@@ -121,13 +118,11 @@ fn pools(weights: Population) -> List<Span> {
   found
 }
 
-fn worst_split(weights: Population, pool: Span) -> (Span, Span)? {
-  require pool.low < pool.high
+fn worst_split(weights: Population, pool: Span, bands: [Span]) -> (Span, Span)? {
   claim if result is some((lower, higher)) { lower.high == higher.low }
 
-  splits = List.filled_by(pool.high - pool.low - 1, i => {
-    middle = pool.low + i + 1
-    (Span { low: pool.low, high: middle }, Span { low: middle, high: pool.high })
+  splits = bands.filter(band => pool.is_split_by(band.low)).map(band => {
+    (Span { low: pool.low, high: band.low }, Span { low: band.low, high: pool.high })
   })
 
   splits.max_by(((lower, higher)) => dent(weights, lower, higher))

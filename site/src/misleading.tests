@@ -1,12 +1,14 @@
-import ./helpers { histogram_with, small_town }
-import ./histogram { Amount, Cutoff }
+import ./backtest { Backtest, Band, total }
+import ./cutoffs { single_scores }
+import ./helpers { Sketch, band, histogram_with, small_town, weights_of }
+import ./histogram { Amount, Cutoff, Score }
 import ./scenario { Scenario }
 import ./shape { Hump, Shape }
 import ./stories { opening }
 
 fn flags_for(people: Population) -> List<Flag> {
   (honest, fraud) = (people.honest.scaled_to(max_weight), people.fraud.scaled_to(max_weight))
-  flags(Population { honest, fraud }, people)
+  flags(Population { honest, fraud }, people, single_scores)
 }
 
 test "a score with 20% of the frauds and 9% of the honest is still mostly honest" {
@@ -25,16 +27,18 @@ test "frauds that hide below the honest run backwards, even across empty scores"
 
 test "an orderly score isn't flagged when half of everyone is a fraud" {
   even = Scenario { ..opening, fraud_rate: 5000, applications: each(2, 30, 100_000) }
-  expect flags(even.weights(), even.population()).is_empty()
+  expect flags(even.weights(), even.population(), single_scores).is_empty()
 }
 
 // 100,000 applications, with these weights in billionths.
 fn flags_with(honest: [(Score, Amount)], fraud: [(Score, Amount)], frauds: Amount) -> List<Flag> {
   weights = Population { honest: histogram_with(honest), fraud: histogram_with(fraud) }
-  flags(weights, Population {
+  people = Population {
     honest: weights.honest.scaled_to(100_000 - frauds),
     fraud: weights.fraud.scaled_to(frauds),
-  })
+  }
+
+  flags(weights, people, single_scores)
 }
 
 fn flags_for_middle_weight(weight: Amount) -> List<Flag> {
@@ -60,7 +64,7 @@ test "a dent is flagged from 0.05% of the chart, if a whole case shows it" {
 
 test "whatever is flagged is true of the counts" (scenario: Scenario) {
   (weights, people) = (scenario.weights(), scenario.population())
-  for flag in flags(weights, people) {
+  for flag in flags(weights, people, single_scores) {
     match flag {
       :mostly_honest(span) => {
         expect 2 * people.within(span).honest > people.within(span).total()
@@ -143,7 +147,7 @@ fn backwards_by_hand(weights: Population, people: Population) -> List<Flag> {
 
 fn expect_the_models_flags(scenario: Scenario) {
   (weights, people) = (scenario.weights(), scenario.population())
-  found = flags(weights, people)
+  found = flags(weights, people, single_scores)
   expect found.filter(flag => flag is :mostly_honest(_)) == mostly_honest_by_hand(weights, people)
   expect found.filter(flag => flag is :backwards(_, _)) == backwards_by_hand(weights, people)
 }
@@ -164,4 +168,103 @@ test "the flags agree with the model for second humps all over the scale" {
     },
     fraud: Shape { ..opening.fraud, second, second_percent: each(1, 25) },
   })
+}
+
+// The same rule for a back-test. This model goes by the positions of its bands, and by their own
+// counts in place of any weights.
+fn own(bands: [Band], from: Int, to: Int) -> (i128, i128) {
+  (i128(total(bands[from..to], :honest)), i128(total(bands[from..to], :fraud)))
+}
+
+fn own_sag(bands: [Band], from: Int, middle: Int, to: Int) -> i128 {
+  (part, whole) = (own(bands, from, middle), own(bands, from, to))
+  part.1 * whole.0 - whole.1 * part.0
+}
+
+fn scores_of(bands: [Band], from: Int, to: Int) -> Span {
+  Span { low: bands[from].span.low, high: bands[to - 1].span.high }
+}
+
+fn mostly_honest_bands_by_hand(bands: [Band], people: Population) -> List<Flag> {
+  (honest, frauds) = own(bands, 0, bands.size)
+  misleads = bands.map(it => {
+    frauds * it.honest < honest * it.fraud
+      and frauds * it.honest * people.honest.total() > honest * it.fraud * people.fraud.total()
+  })
+
+  var found = List<Flag>()
+  for from in 0..bands.size {
+    for to in from + 1..=bands.size {
+      if misleads[from..to].has(false) { break }
+      if misleads.get(from - 1) == true or misleads.get(to) == true { continue }
+      counts = people.within(scores_of(bands, from, to))
+      if 100 * own(bands, from, to).1 >= frauds and counts.honest > counts.fraud {
+        found.push(:mostly_honest(scores_of(bands, from, to)))
+      }
+    }
+  }
+
+  found
+}
+
+fn are_bands_in_order(bands: [Band], edge: Int) -> Bool {
+  for from in 0..edge {
+    for to in edge + 1..=bands.size {
+      if own(bands, from, edge) == (0, 0) or own(bands, edge, to) == (0, 0) { continue }
+      if own_sag(bands, from, edge, to) >= 0 { return false }
+    }
+  }
+
+  true
+}
+
+fn backwards_bands_by_hand(bands: [Band], people: Population) -> List<Flag> {
+  (honest, frauds) = own(bands, 0, bands.size)
+  var found = List<Flag>(), from = 0
+  for to in 1..=bands.size {
+    if not are_bands_in_order(bands, to) { continue }
+    var middle = from
+    for edge in from..to {
+      if own_sag(bands, from, edge, to) > own_sag(bands, from, middle, to) { middle = edge }
+    }
+
+    if 1000 * own_sag(bands, from, middle, to) >= honest * frauds {
+      (lower, higher) = (scores_of(bands, from, middle), scores_of(bands, middle, to))
+      if sag(people, lower.low, lower.high, higher.high) > 0 {
+        found.push(:backwards(lower, higher))
+      }
+    }
+
+    from = to
+  }
+
+  found
+}
+
+// The second choice has so few cases that bands often tie.
+test "a back-test's flags are those that its own bands give" (sketch: Sketch) {
+  few = Sketch { starts: sketch.starts.map(it => (it.0, it.1 % 4, it.2 % 4)) }
+  bands = each(sketch, few).bands()
+  backtest = Backtest.of(bands)
+  people = Population {
+    honest: backtest.scaled_to(:honest, 99_000),
+    fraud: backtest.scaled_to(:fraud, each(7, 1000, 99_000)),
+  }
+
+  found = flags(weights_of(backtest), people, backtest.spans())
+  expect found.filter(flag => flag is :mostly_honest(_))
+    == mostly_honest_bands_by_hand(bands, people)
+  expect found.filter(flag => flag is :backwards(_, _)) == backwards_bands_by_hand(bands, people)
+}
+
+// In billionths, the middle band's third of the frauds would round to more than its third of the
+// honest.
+test "a band with the same share of both groups doesn't look guilty" {
+  backtest = Backtest.of([band(0, 32, 2, 1), band(33, 65, 1, 1), band(66, 99, 0, 1)])
+  people = Population {
+    honest: backtest.scaled_to(:honest, 99_000),
+    fraud: backtest.scaled_to(:fraud, 1000),
+  }
+
+  expect flags(weights_of(backtest), people, backtest.spans()).is_empty()
 }

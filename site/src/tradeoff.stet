@@ -1,5 +1,6 @@
 // Catches against false alarms. These take the two shapes' weights, so rarity can't affect them.
-import ./histogram { Cutoff, score_count }
+import ./cutoffs { Span }
+import ./histogram { Cutoff }
 import ./population { Population }
 
 // The share of each group that scores at or above a cutoff.
@@ -14,13 +15,15 @@ pub fn rates_at(weights: Population, cutoff: Cutoff) -> Rates {
 
 // Among all pairs of a fraud and an honest applicant, how many have the fraud scoring higher, with
 // a tie as half. That's the area under the curve, which is often sold as a score's accuracy.
-pub data Ranking { right: Int, pairs: Int }
+pub data Ranking { right: i128, pairs: i128 }
 
-pub fn ranking(weights: Population) -> Ranking {
-  var right = 0
-  for score in 0..score_count {
-    right += weights.fraud.at(score) * (2 * weights.honest.below(score) + weights.honest.at(score))
+// Within a band both groups are spread alike, so half of its pairs are right.
+pub fn ranking(weights: Population, bands: [Span]) -> Ranking {
+  var right: i128 = 0
+  for band in bands {
+    inside = weights.within(band)
+    right += i128(inside.fraud) * (2 * weights.honest.below(band.low) + inside.honest)
   }
 
-  Ranking { right, pairs: 2 * weights.fraud.total() * weights.honest.total() }
+  Ranking { right, pairs: 2 * i128(weights.fraud.total()) * weights.honest.total() }
 }

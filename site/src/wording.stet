@@ -8,10 +8,10 @@ pub fn count(number: Int, noun: Str) -> Text {
 }
 
 // A share is only called 0% or 100% if it's exactly that.
-pub fn percent(part: Int, whole: Int, decimals: Int = 1) -> Text {
+pub fn percent(part: i128, whole: i128, decimals: Int = 1) -> Text {
   if whole == 0 { return "–" }
   all = 100 * 10.pow(decimals)
-  units = Int((2 * i128(all) * part + whole) / (2 * i128(whole)))
+  units = Int((2 * i128(all) * part + whole) / (2 * whole))
   if units == 0 and part > 0 { return "<{decimal(1, decimals)}%" }
   if units == all and part < whole { return ">{decimal(all - 1, decimals)}%" }
   "{decimal(units, decimals)}%"
