@@ -62,7 +62,7 @@ main { display: grid; gap: 0.9rem; grid-template-columns: minmax(0, 1fr) }
 
 @media (width >= 78rem) {
   main { grid-template-columns: 16.5rem minmax(0, 1fr) 19.5rem }
-  main > aside { grid-column: 1; grid-row: 1 / span 6; align-self: start }
+  main > aside { grid-column: 1; grid-row: 1 / span 7; align-self: start }
 }
 
 @media (width >= 78rem) and (height >= 44rem) {

@@ -7,6 +7,7 @@ import ./tradeoff_chart { TradeoffChart }
 import ./verdict { Verdict }
 import ./advice { Advice }
 import ./assumptions { Assumptions }
+import ./backtest_box { BacktestBox }
 import ./figures { Figures }
 import ./outcome_table { OutcomeTable }
 import ./scenario { Scenario }
@@ -53,6 +54,7 @@ view Page() {
       <Figures/>
       <Assumptions/>
       <TradeoffChart/>
+      <BacktestBox/>
       <Advice/>
       <OutcomeTable/>
       <Warnings/>

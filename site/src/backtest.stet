@@ -25,7 +25,7 @@ pub type Backtest { pub readonly bands: List<Band> }
   claim every i in 1..@bands.size { @bands[i].span.low == @bands[i - 1].span.high }
   claim total(@bands, :honest) > 0 and total(@bands, :fraud) > 0
 
-Backtest is Json
+pub Backtest is Json
 
 pub fn total(bands: [Band], group: Group) -> Int { bands.sum(band => Int(band.cases(group))) }
 

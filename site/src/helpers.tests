@@ -65,6 +65,11 @@ pub fn fill_in(tab: BrowserTab, label: Str, text: Str) {
   tab.press("enter")
 }
 
+pub fn paste(tab: BrowserTab, text: Str) {
+  tab.type("Back-test", text)
+  tab.click("Use this back-test")
+}
+
 pub fn table_rows(tab: BrowserTab) -> List<Text> {
   tab.texts(css("#outcomes td")).chunks(6).map(row => row.join(" "))
 }

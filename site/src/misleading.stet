@@ -131,7 +131,7 @@ fn worst_split(weights: Population, pool: Span, bands: [Span]) -> (Span, Span)? 
 // The chance that an applicant is a fraud, at each score. It's none where nobody is expected. It
 // takes the curves' own heights, since far out in two tails a ratio of weights is all rounding.
 pub fn fraud_chances(scenario: Scenario) -> List<F64?> {
-  (honest_heights, fraud_heights) = (scenario.honest.heights(), scenario.fraud.heights())
+  (honest_heights, fraud_heights) = (scenario.heights(:honest), scenario.heights(:fraud))
   List.filled_by(score_count, score => {
     fraud = fraud_heights[score] * F64(scenario.frauds())
     honest = honest_heights[score] * F64(scenario.applications - scenario.frauds())

@@ -62,7 +62,8 @@ test "a dent is flagged from 0.05% of the chart, if a whole case shows it" {
   expect flags_for_hidden_weight(1_000_000, 100).is_empty()
 }
 
-test "whatever is flagged is true of the counts" (scenario: Scenario) {
+test "whatever is flagged is true of the counts" (drawn: Scenario) {
+  scenario = Scenario { ..drawn, backtest: none }
   (weights, people) = (scenario.weights(), scenario.population())
   for flag in flags(weights, people, single_scores) {
     match flag {
@@ -152,8 +153,8 @@ fn expect_the_models_flags(scenario: Scenario) {
   expect found.filter(flag => flag is :backwards(_, _)) == backwards_by_hand(weights, people)
 }
 
-test "every range that misleads is flagged, and no other" (scenario: Scenario) {
-  expect_the_models_flags(scenario)
+test "every range that misleads is flagged, and no other" (drawn: Scenario) {
+  expect_the_models_flags(Scenario { ..drawn, backtest: none })
 }
 
 // Drawn scenarios often have too few cases to mislead, so these have plenty.

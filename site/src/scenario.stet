@@ -1,8 +1,9 @@
 // Everything that the committee can set.
 import json { Json }
+import ./backtest { Backtest }
 import ./cheapest { Desk }
-import ./cutoffs { Cutoffs }
-import ./histogram { Amount, rounded_share }
+import ./cutoffs { Cutoffs, Span, single_scores }
+import ./histogram { Amount, Histogram, rounded_share }
 import ./population { Population, Prices }
 import ./shape { Shape }
 
@@ -20,7 +21,8 @@ pub type FraudRate = Int where 1 <= it <= 5000
 pub type Reviewers = Int where 0 <= it <= 10_000, "Enter a whole number from 0 to 10,000."
 pub type Caseload = Int where 1 <= it <= 100_000, "Enter a whole number from 1 to 100,000."
 
-// The applications and each reviewer's caseload are for one month.
+// The applications and each reviewer's caseload are for one month. A back-test, if there is
+// one, gives both shapes, and the drawn ones are only kept to go back to.
 pub data Scenario {
   honest: Shape,
   fraud: Shape,
@@ -30,6 +32,7 @@ pub data Scenario {
   prices: Prices,
   reviewers: Reviewers,
   caseload: Caseload,
+  backtest: Backtest? = none,
 }
 
 Scenario is Json { is_saved = true }
@@ -47,16 +50,34 @@ pub fn Scenario.frauds(self) -> Amount {
   rounded_share(@applications, @fraud_rate, 10_000)
 }
 
-// The two shapes, as if there were a billion people in each.
+// The share of a group at each score.
+pub fn Scenario.heights(self, group: Group) -> List<F64> {
+  if @backtest is some(pasted) { pasted.heights(group) } else { @shape(group).heights() }
+}
+
+pub fn Scenario.bands(self) -> List<Span> {
+  if @backtest is some(pasted) { pasted.spans() } else { single_scores }
+}
+
+// The two shapes, as if there were a billion people or more in each.
 pub fn Scenario.weights(self) -> Population {
+  if @backtest is some(pasted) {
+    return Population { honest: pasted.weights(:honest), fraud: pasted.weights(:fraud) }
+  }
+
   Population { honest: @honest.weights(), fraud: @fraud.weights() }
+}
+
+fn Scenario.poured(self, group: Group, count: Amount) -> Histogram {
+  if @backtest is some(pasted) { return pasted.scaled_to(group, count) }
+  @shape(group).weights().scaled_to(count)
 }
 
 // Rarity only comes in here, where it sets how many cases are poured into each shape.
 pub fn Scenario.population(self) -> Population {
   Population {
-    honest: @honest.weights().scaled_to(@applications - @frauds()),
-    fraud: @fraud.weights().scaled_to(@frauds()),
+    honest: @poured(:honest, @applications - @frauds()),
+    fraud: @poured(:fraud, @frauds()),
   }
 }
 

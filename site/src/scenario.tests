@@ -1,5 +1,5 @@
 import ./cheapest { Quote }
-import ./helpers { histogram_with }
+import ./helpers { Sketch, histogram_with }
 import ./histogram { score_count }
 import ./population { Counts }
 import ./stories { opening }
@@ -44,6 +44,12 @@ test "the advice agrees with a slow model" (scenario: Scenario) {
   expect desk.cheapest() == cheapest_by_hand(desk)
 }
 
+test "the advice agrees with it for a back-test too" (scenario: Scenario, sketch: Sketch) {
+  desk = Scenario { ..scenario, backtest: Backtest.of(sketch.bands()) }.desk()
+  expect desk.people.everyone().total() == scenario.applications
+  expect desk.cheapest() == cheapest_by_hand(desk)
+}
+
 // With so few cases and such small prices, most desks have several cheapest pairs.
 type Few = Int where 0 <= it <= 3
 
@@ -82,7 +88,7 @@ fn shares_by_hand(curve: Shape) -> List<F64> {
 
 // Half a case is for rounding to whole cases, and a two-hundredth is for the weights.
 test "below every cutoff, the cases are what the bell curves give" (drawn: Scenario) {
-  scenario = Scenario { ..drawn, applications: each(drawn.applications, 10_000_000) }
+  scenario = Scenario { ..drawn, applications: each(drawn.applications, 10_000_000), backtest: none }
   people = scenario.population()
   for (cases, curve) in [(people.honest, scenario.honest), (people.fraud, scenario.fraud)] {
     shares = shares_by_hand(curve)

@@ -1,14 +1,16 @@
 // The proofs are about one scenario. This checks that the page shows the one that its controls set.
 import test_tabs { BrowserTab, css, open_tab }
+import ./backtest { Backtest }
+import ./backtest_text
 import ./cutoffs { Decision }
 import ./entry { Entry }
-import ./helpers { fill_in }
+import ./helpers { Sketch, backtest_a, fill_in, paste }
 import ./outcome_rows { outcome_rows }
 import ./wording
 
 with test_tabs
 
-type Step = enter(Entry) | undo | redo | reload
+type Step = enter(Entry) | paste(Sketch) | refused_paste | undo | redo | reload
 type Steps = List<Step> where it.size <= 8
 
 // The scenarios so far, of which the page should show the one at `place`.
@@ -25,6 +27,16 @@ fn Timeline.add(edit self, next: Scenario) {
 
 fn enter_in_both(tab: BrowserTab, edit model: Scenario, entry: Entry) {
   match entry {
+    // Behind a back-test, the humps have no controls that work.
+    :second_hump(_, _) | :hump(_, _, _) if model.backtest is not none => {}
+    :backtest(pasted) => {
+      paste(tab, backtest_text.write(pasted))
+      model.backtest = pasted
+    }
+    :drawn_curves => {
+      if model.backtest is not none { tab.click("Back to drawn curves") }
+      model.backtest = none
+    }
     :fraud_rate(rate) => {
       fill_in(tab, "Fraud rate, %", "{rate / 100}.{(rate % 100).zero_pad(2)}")
       model.fraud_rate = rate
@@ -87,6 +99,8 @@ fn step_in_both(tab: BrowserTab, edit timeline: Timeline, step: Step) {
   var next = timeline.current()
   match step {
     :enter(entry) => enter_in_both(tab, edit next, entry)
+    :paste(sketch) => enter_in_both(tab, edit next, :backtest(Backtest.of(sketch.bands())))
+    :refused_paste => paste(tab, "{backtest_a}\n99,99,1,1")
     :reload => {
       tab.reload()
       timeline = Timeline { scenarios: [next] }
@@ -158,6 +172,16 @@ test "a new tab starts from the opening scenario, and leaves the first tab's alo
   fill_in(second, "Reviewers", "40")
   first.reload()
   expect first.value("Reviewers") == "3"
+}
+
+test "a scenario that was saved before there were back-tests still opens" {
+  tab = open_tab("/")
+  honest = `"honest":{"main":{"center":32,"spread":120},"second":{"center":88,"spread":40},"second_percent":0}`
+  fraud = `"fraud":{"main":{"center":66,"spread":120},"second":{"center":12,"spread":50},"second_percent":25}`
+  rest = `"applications":100000,"fraud_rate":100,"cutoffs":{"review_from":52,"decline_from":60},"prices":{"missed_fraud":2500,"lost_customer":300,"review":25},"reviewers":12,"caseload":400`
+  tab.store(:session, "scenario", "\{{honest},{fraud},{rest}}")
+  tab.reload()
+  expect_shown(tab, Timeline { scenarios: [with_entry(stories.opening, :second_hump(:fraud, 25))] })
 }
 
 test "a saved scenario that's damaged gives way to the opening one" {

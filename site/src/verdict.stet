@@ -1,5 +1,4 @@
 // The accuracy that the committee was told about, beside what the alarms are made of.
-import ./cutoffs { single_scores }
 import ./population { Counts }
 import ./session
 import ./tradeoff
@@ -10,7 +9,7 @@ fn frauds_in_a_hundred(flagged: Counts) -> Int {
 }
 
 pub view Verdict() {
-  live ranking = tradeoff.ranking(session.weights, single_scores)
+  live ranking = tradeoff.ranking(session.weights, session.scenario.bands())
   live flagged = session.outcome.flagged
 
   <section id="verdict" aria-label="What the accuracy means">

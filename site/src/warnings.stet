@@ -1,10 +1,9 @@
 // The misleading ranges, marked under the score chart and explained in a list.
-import ./cutoffs { single_scores }
 import ./misleading { Flag }
 import ./session
 import ./wording { decimals_between, percent, scores }
 
-live flags = misleading.flags(session.weights, session.desk.people, single_scores)
+live flags = misleading.flags(session.weights, session.desk.people, session.scenario.bands())
 
 table title(flag: Flag) -> Str {
   :mostly_honest(_) => "Mostly honest"

@@ -1,0 +1,101 @@
+// These figures are the ticket's.
+import test_tabs { BrowserTab, css, open_tab, role }
+import ./helpers { backtest_a, fill_in, paste, table_rows }
+
+with test_tabs
+
+fn expect_a_as_pasted(tab: BrowserTab) {
+  expect tab.value("Fraud rate, %") == "1"
+  expect tab.texts(css(".lead"))[0] == "The score is “92.9% accurate”"
+  expect table_rows(tab) == [
+    "Accept 0–51 95,100 234 95,334 $585,000",
+    "Review 52–59 1,600 56 1,656 $41,400",
+    "Decline 60–99 2,300 710 3,010 $690,000",
+    "All 0–99 99,000 1,000 100,000 $1,316,400",
+  ]
+  expect tab.texts(css(".amount")) == ["766", "3,900", "1,656", "$1,316,400"]
+  expect tab.texts(css("#advice li")) == ["Accept 0–50", "Review 51–97", "Decline 98–99"]
+  expect tab.has_text(css("#comparison"), "$694,425 a month, with 4,789 reviews.")
+  expect tab.has_text(css("#staffing"), "With 21 reviewers, you could save a further $61,175.")
+  expect tab.texts(css("#warnings h3")) == ["Mostly honest: 40–89"]
+  expect tab.texts(css("#warnings b"))[0] == "7,380 of 7,910"
+}
+
+test "a pasted back-test gives the accuracy, the table, the advice and the flags" {
+  tab = open_tab("/")
+  paste(tab, backtest_a)
+  expect_a_as_pasted(tab)
+}
+
+test "one from a spreadsheet is the same, and rarity changes only its counts" {
+  tab = open_tab("/")
+  lines = backtest_a.lines().map(line => line.replace(",", "\t"))
+  text = ([lines[0]] + lines[1..].reversed()).join("\r\n") + "\r\n\r\n"
+  paste(tab, text.replace("61000", "61,000").replace("17000", "17,000"))
+  expect_a_as_pasted(tab)
+  fill_in(tab, "Fraud rate, %", "0.1")
+  tab.type("Review from", "50")
+  tab.type("Decline from", "80")
+  expect tab.texts(css(".lead"))[0] == "The score is “92.9% accurate”"
+  expect table_rows(tab)[..3] == [
+    "Accept 0–49 95,561 22 95,583 $55,000",
+    "Review 50–79 3,885 29 3,914 $97,850",
+    "Decline 80–99 454 49 503 $136,200",
+  ]
+  expect tab.texts(css("#advice li"))[1] == "Review 70–99"
+  expect tab.has_text(css("#comparison"), "$124,300 a month, with 1,172 reviews.")
+}
+
+test "a refusal says why, changes nothing and keeps the text" {
+  tab = open_tab("/")
+  (text, start) = each(
+    (
+      backtest_a.replace("30,39,5000,80", "30,39,5000,8.5"),
+      "Line 5: the fraud count must be a whole number",
+    ),
+    (backtest_a.replace("61000", "61,000"), "Line 2: a band has 4 fields, not 5"),
+    (backtest_a.replace("40,49,3200,100\n", ""), "The score 40 is missing."),
+    (backtest_a.replace("50,59", "50,60"), "The score 60 is covered twice."),
+    ("0,100,5,5", "Line 1: the highest score must be a whole number from 0 to 99."),
+    ("0,99,500,0", "There are no frauds."),
+  )
+  paste(tab, text)
+  expect tab.texts(role(:alert))[0].starts_with(start)
+  expect tab.value("Back-test") == text
+  expect tab.texts(css("#cost .amount")) == ["$717,675"] and tab.is_disabled("Undo")
+  paste(tab, backtest_a)
+  expect tab.count(role(:alert)) == 0
+}
+
+test "a reload keeps the back-test and the humps behind it" {
+  tab = open_tab("/")
+  tab.type("Fraud in disguise", "25")
+  drawn = table_rows(tab)
+  paste(tab, backtest_a)
+  tab.reload()
+  expect_a_as_pasted(tab)
+  expect tab.value("Back-test") == backtest_a
+  tab.click("Back to drawn curves")
+  expect tab.value("Fraud in disguise") == "25" and table_rows(tab) == drawn
+  tab.click("Undo")
+  expect_a_as_pasted(tab)
+}
+
+test "the box offers the back-test in use, and another replaces it in one step" {
+  tab = open_tab("/")
+  paste(tab, backtest_a)
+  paste(tab, "50\t99\t1\t1,000\n0\t49\t9\t0")
+  expect tab.value("Back-test") == "From,To,Honest,Fraud\n0,49,9,0\n50,99,1,1000"
+  expect table_rows(tab)[0] == "Accept 0–51 89,496 40 89,536 $100,000"
+  tab.click("Undo")
+  expect tab.value("Back-test") == backtest_a
+
+  // Neither a refusal nor another entry takes away what's being edited.
+  paste(tab, "0,99")
+  fill_in(tab, "Reviewers", "3")
+  tab.click("Undo")
+  expect tab.value("Back-test") == "0,99"
+  expect_a_as_pasted(tab)
+  tab.click("Undo")
+  expect tab.texts(css("#cost .amount")) == ["$717,675"] and tab.is_disabled("Undo")
+}
