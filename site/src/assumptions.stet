@@ -24,6 +24,7 @@ pub view Assumptions() {
       <h2>"Add a second hump"</h2>
       <SecondHump group={:honest} label="Unusual honest people"/>
       <SecondHump group={:fraud} label="Fraud in disguise"/>
+      if session.scenario.backtest is not none { <p class="hint">"Off while a back-test is in use."</p> }
     </section>
   </aside>
 }
@@ -143,6 +144,7 @@ view SecondHump(group: Group, label: Str) {
       min="0"
       max="50"
       value={@percent}
+      disabled={session.scenario.backtest is not none}
       on.input={slide(:second_hump(group, value))}
       on.change={session.finish_slide()}
     />

@@ -39,7 +39,7 @@ view PasteForm() {
     }
 
     @refusal = none
-    enter(:backtest(pasted))
+    session.use_backtest(pasted)
   }
 
   <form on.submit={use_text()}>

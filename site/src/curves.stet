@@ -15,11 +15,21 @@ live top = session.drag?.top else top_for(session.scenario)
 
 fn top_for(scenario: Scenario) -> F64 {
   var tallest = 0.04
-  for height in scenario.honest.heights() + scenario.fraud.heights() {
+  for height in scenario.heights(:honest) + scenario.heights(:fraud) {
     tallest = max(tallest, height)
   }
 
   tallest * 1.2
+}
+
+fn outline(scenario: Scenario, group: Group, top_height: F64) -> Text {
+  heights = scenario.heights(group)
+  if scenario.backtest is none { plot.line(heights, top_height) } else { plot.steps(heights, top_height) }
+}
+
+// The humps that are drawn, and can be dragged.
+fn parts(scenario: Scenario, group: Group) -> List<Part> {
+  if scenario.backtest is none { scenario.shape(group).parts() } else { [] }
 }
 
 fn spot_under(event: PointerEvent) -> Spot {
@@ -67,7 +77,7 @@ pub view Curves() {
     <CutoffLine handle={:review_line} decision={:review}/>
     <CutoffLine handle={:decline_line} decision={:decline}/>
     for group in Group.all {
-      for part in session.scenario.shape(group).parts() { <Peak group={group} part={part}/> }
+      for part in parts(session.scenario, group) { <Peak group={group} part={part}/> }
     }
   </div>
 }
@@ -75,14 +85,15 @@ pub view Curves() {
 // An empty `on.pointermove`, here and below, keeps the pointer followed outside the chart.
 view Curve(group: Group) {
   live shape = session.scenario.shape(group)
+  live path = outline(session.scenario, group, @top)
 
   <g class="curve {group.name}">
-    <path class="area" d={plot.area(@shape.heights(), @top)}/>
-    <path class="line" d={plot.line(@shape.heights(), @top)}/>
-    for part in @shape.parts() {
+    <path class="area" d={plot.area_under(@path)}/>
+    <path class="line" d={@path}/>
+    for part in parts(session.scenario, group) {
       <path
         class="part"
-        d={plot.area(@shape.heights_of(part), @top)}
+        d={plot.area_under(plot.line(@shape.heights_of(part), @top))}
         on.pointerdown={@pressed = :peak(group, part)}
         on.pointermove={}
       />
@@ -95,7 +106,7 @@ view TrueSize() {
   live rate = session.scenario.fraud_rate
   live size = F64(@rate) / F64(10_000 - @rate)
 
-  <path class="true-size fraud" d={plot.area(session.scenario.fraud.heights(), @top / @size)}/>
+  <path class="true-size fraud" d={plot.area_under(outline(session.scenario, :fraud, @top / @size))}/>
 }
 
 view AdvisedLine(decision: Decision) {

@@ -1,5 +1,5 @@
 import test_tabs { BrowserTab, css, open_tab }
-import ./helpers { fill_in, table_rows }
+import ./helpers { backtest_a, fill_in, table_rows }
 
 with test_tabs
 
@@ -395,4 +395,25 @@ test "a finger that brushes the chart and scrolls doesn't drop the mouse's drag"
   tab.finger_up()
   tab.pointer_up()
   expect zones(tab) == "Accept 0–51, Review 52–79, Decline 80–99"
+}
+
+test "a paste in the middle of a drag drops a peak, but not a cutoff" {
+  tab = open_tab("/")
+  tab.resize(1280, 1400)
+  gesture = each(Gesture.fraud_peak, Gesture.review_line)
+  tab.type("Back-test", backtest_a)
+  grab(tab, gesture.start_x, gesture.start_y)
+  point(tab, gesture.end_x, gesture.start_y)
+  tab.press_in("Use this back-test", "enter")
+  point(tab, 45.0, 130.0)
+  tab.pointer_up()
+
+  // The cutoffs can still be dragged.
+  grab(tab, 60.0, 50.0)
+  point(tab, 80.0, 50.0)
+  tab.pointer_up()
+  tab.click("Back to drawn curves")
+  review_from = if gesture == :fraud_peak { 52 } else { 45 }
+  expect zones(tab) == "Accept 0–{review_from - 1}, Review {review_from}–79, Decline 80–99"
+  expect tab.attribute("Fraud main peak", "aria-valuetext") == "Score 66, spread 12.0"
 }

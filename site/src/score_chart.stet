@@ -19,8 +19,15 @@ pub view ScoreChart() {
       </ul>
     </header>
     <p class="hint">
-      "Drag a curve sideways to move it, or up and down to narrow or widen it. Drag the two cutoffs too. "
-      "A peak also takes the arrow keys, with Shift for fine steps."
+      if session.scenario.backtest is none {
+        "Drag a curve sideways to move it, or up and down to narrow or widen it. Drag the two cutoffs too. "
+        "A peak also takes the arrow keys, with Shift for fine steps. Or "
+        <a href="#backtest">"paste a real back-test"</a>"."
+      } else {
+        "These steps come from "<a href="#backtest">"your back-test"</a>
+        ", so peaks and second humps can't be changed until you go back to drawn curves. "
+        "You can still drag the two cutoffs."
+      }
     </p>
     <div class="lanes">
       <ZoneLabels/>

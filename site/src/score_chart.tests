@@ -1,5 +1,5 @@
 import test_tabs { BrowserTab, css, open_tab }
-import ./helpers { fill_in }
+import ./helpers { backtest_a, fill_in, paste }
 
 with test_tabs
 
@@ -19,6 +19,33 @@ test "each curve peaks at its own center, and the true size is a 99th as high" {
   expect (tab.attribute(css(".curve.honest .line"), "d") else "").contains("L32.50,30.50")
   expect (tab.attribute(css(".curve.fraud .line"), "d") else "").contains("L66.50,30.56")
   expect (tab.attribute(css(".true-size"), "d") else "").contains("L66.50,99.30")
+}
+
+// The tallest step has 4% of the frauds at each score, and the top of the chart is 4.8%.
+test "a back-test is drawn as steps, which rarity doesn't change" {
+  tab = open_tab("/")
+  paste(tab, "0,49,9,0\n50,74,1,4\n75,99,0,0")
+  for (rate, true_size, chance) in [("1", "99.16", 0.092), ("20", "79.17", 0.714)] {
+    fill_in(tab, "Fraud rate, %", rate)
+    expect tab.attribute(css(".curve.honest .line"), "d")
+      == "M0.00,62.50 H50 L50.00,91.67 H75 L75.00,100.00 H100"
+    expect tab.attribute(css(".curve.fraud .line"), "d")
+      == "M0.00,100.00 H50 L50.00,16.67 H75 L75.00,100.00 H100"
+    expect (tab.attribute(css(".true-size"), "d") else "").contains("H50 L50.00,{true_size} H75")
+    height = tab.attribute(css(`#risk .fraud[x="60"]`), "height")?.to_float() else 0.0
+    expect height.is_near(chance, 0.001) and tab.count(css("#risk .fraud")) == 75
+  }
+}
+
+test "the humps can't be changed while a back-test is in use, and the hint says why" {
+  tab = open_tab("/")
+  for is_in_use in [true, false] {
+    if is_in_use { paste(tab, backtest_a) } else { tab.click("Back to drawn curves") }
+    expect tab.count(css(".peak, .part")) == if is_in_use { 0 } else { 4 }
+    expect tab.is_disabled("Unusual honest people") == is_in_use
+    expect tab.is_disabled("Fraud in disguise") == is_in_use
+    expect tab.has_text(css("#scores"), "peaks and second humps can't be changed") == is_in_use
+  }
 }
 
 test "the recommended cutoffs are marked beside ours, and follow the advice" {

@@ -1,5 +1,6 @@
 // The scenario on the page, its history, and what follows from it.
 import extra/undo { History }
+import ./backtest { Backtest }
 import ./entry { Entry, with_entry }
 import ./handles { Drag, Spot }
 import ./saving
@@ -47,6 +48,12 @@ fn add_step(next: Scenario) {
 pub fn enter(entry: Entry) {
   finish_slide()
   add_step(with_entry(@settled, entry))
+}
+
+// The peaks go, so one that's being dragged couldn't be followed outside the chart.
+pub fn use_backtest(pasted: Backtest) {
+  if @drag?.handle is some(:peak(_, _)) { drop_drag() }
+  enter(:backtest(pasted))
 }
 
 // Shows a slider's latest value. That carries on the slide that's under way if it wholly replaces
