@@ -2,7 +2,7 @@
 import json { Json }
 import ./cutoffs { Span }
 import ./histogram { Amount, Histogram, Score, max_weight, rounded_share, score_count }
-import ./scenario { Group }
+import ./scenario { FraudRate, Group }
 
 pub type Cases = Int where 0 <= it <= 100_000_000
 
@@ -52,6 +52,15 @@ pub fn Backtest.of(take bands: List<Band>) -> Backtest {
 }
 
 pub fn Backtest.spans(self) -> List<Span> { @bands.map(band => band.span) }
+
+pub fn Backtest.frauds(self) -> Int { total(@bands, :fraud) }
+
+pub fn Backtest.cases(self) -> Int { total(@bands, :honest) + @frauds() }
+
+// To the nearest 0.01%, with a half rounded up. It's none if that isn't a rate that can be entered.
+pub fn Backtest.fraud_rate(self) -> FraudRate? {
+  FraudRate.of(rounded_share(10_000, @frauds(), @cases()))
+}
 
 // Shares out `count` whole cases as the group's own are, and evenly over each band's scores. It's
 // the running totals that are rounded, each straight from the exact share.

@@ -76,3 +76,11 @@ test "at its own totals, even the largest back-test gives back its very counts" 
     expect weights.between(it.span.low, it.span.high) == it.cases(group) * (weights.total() / whole)
   }
 }
+
+test "its rate is rounded first, and then has to be from 0.01% to 50%" {
+  counts: List<(Cases, Cases)> = [
+    (20_000, 1), (19_999, 1), (19_997, 3), (10_000, 10_001), (9999, 10_001),
+  ]
+  expect counts.map(it => Backtest.of([band(0, 99, it.0, it.1)]).fraud_rate())
+    == [none, 1, 2, 5000, none]
+}

@@ -1,16 +1,17 @@
 // The box that a back-test is pasted into.
+import ./backtest { Backtest }
 import ./backtest_text { Refusal }
 import ./session { enter }
+import ./rarity
+import ./wording { percent }
 
 pub view BacktestBox() {
   <section class="panel" id="backtest">
     <header><h2>"Judge a real score from its back-test"</h2></header>
     <div class="halves">
       <PasteForm/>
-      if session.scenario.backtest is not none {
-        <div id="in-use">
-          <button on.click={enter(:drawn_curves)}>"Back to drawn curves"</button>
-        </div>
+      if session.scenario.backtest is some(in_use) {
+        <InUse backtest={in_use}/>
       } else {
         <p class="hint">
           "A back-test takes the place of the drawn curves, which are kept to go back to. "
@@ -60,4 +61,32 @@ view PasteForm() {
     }
     <button>"Use this back-test"</button>
   </form>
+}
+
+view InUse(backtest: Backtest) {
+  live rate = backtest.fraud_rate()
+
+  <div id="in-use">
+    <p role="status">
+      "The back-test in use has "<b>"{backtest.cases().with_commas()} cases"</b>" and "
+      <b>"{percent(backtest.frauds(), backtest.cases(), 2)} fraud"</b>"."
+    </p>
+    <p class="hint">
+      "Back-tests often hold extra fraud, so it gives only the two shapes. The figures are for your "
+      "own rate of {rarity.as_percentage(session.scenario.fraud_rate)}%."
+    </p>
+    <div class="row">
+      <button
+        disabled={@rate is none}
+        aria-describedby={if @rate is none { "no-rate" } else { none }}
+        on.click={if @rate is some(own) { enter(:fraud_rate(own)) }}
+      >
+        "Use its rate"
+      </button>
+      <button on.click={enter(:drawn_curves)}>"Back to drawn curves"</button>
+    </div>
+    if @rate is none {
+      <p id="no-rate" class="hint">"Its rate can't be used, since it's outside 0.01% to 50%."</p>
+    }
+  </div>
 }

@@ -5,6 +5,7 @@ import ./helpers { backtest_a, fill_in, paste, table_rows }
 with test_tabs
 
 fn expect_a_as_pasted(tab: BrowserTab) {
+  expect tab.texts(css("#in-use b")) == ["101,000 cases", "1.98% fraud"]
   expect tab.value("Fraud rate, %") == "1"
   expect tab.texts(css(".lead"))[0] == "The score is “92.9% accurate”"
   expect table_rows(tab) == [
@@ -98,4 +99,46 @@ test "the box offers the back-test in use, and another replaces it in one step" 
   expect_a_as_pasted(tab)
   tab.click("Undo")
   expect tab.texts(css("#cost .amount")) == ["$717,675"] and tab.is_disabled("Undo")
+}
+
+test "at its own rate and size, the table has its very counts" {
+  tab = open_tab("/")
+  paste(tab, backtest_a)
+  expect tab.count(css("#no-rate")) == 0
+  tab.click("Use its rate")
+  expect tab.value("Fraud rate, %") == "1.98" and tab.value("Applications a month") == "100000"
+  fill_in(tab, "Applications a month", "101000")
+  tab.type("Review from", "50")
+  tab.type("Decline from", "80")
+  expect table_rows(tab)[..3] == [
+    "Accept 0–49 94,700 440 95,140 $1,100,000",
+    "Review 50–79 3,850 580 4,430 $110,750",
+    "Decline 80–99 450 980 1,430 $135,000",
+  ]
+  expect tab.texts(css("#advice li"))[1] == "Review 50–84"
+  expect tab.has_text(css("#comparison"), "$1,305,125 a month, with 4,785 reviews.")
+}
+
+test "a rate that's too low or too high can't be used, and the page says why" {
+  tab = open_tab("/")
+  (text, shown) = each(("0,99,100000000,1", "<0.01% fraud"), ("0,99,1,2", "66.67% fraud"))
+  paste(tab, text)
+  expect tab.texts(css("#in-use b"))[1] == shown and tab.is_disabled("Use its rate")
+  expect tab.is_visible("Its rate can't be used, since it's outside 0.01% to 50%.")
+}
+
+test "a perfect score costs nothing, at the most applications and the rarest fraud" {
+  tab = open_tab("/")
+  paste(tab, "0,0,100000000,0\n1,98,0,0\n99,99,0,1")
+  expect tab.is_disabled("Use its rate")
+  fill_in(tab, "Applications a month", "10000000")
+  fill_in(tab, "Fraud rate, %", "0.01")
+  expect table_rows(tab) == [
+    "Accept 0–51 9,999,000 0 9,999,000 $0",
+    "Review 52–59 0 0 0 $0",
+    "Decline 60–99 0 1,000 1,000 $0",
+    "All 0–99 9,999,000 1,000 10,000,000 $0",
+  ]
+  expect tab.texts(css(".lead"))[0] == "The score is “100% accurate”"
+  expect tab.count(css("#warnings li, .mark")) == 0
 }
