@@ -23,6 +23,7 @@ fn staffing() -> Text {
 
 pub view Advice() {
   live advised = session.advised
+  live split = @advised.cutoffs.split_bands(session.scenario.bands())
 
   <section class="panel" id="advice">
     <header><h2>"The cheapest cutoffs that your staff can handle"</h2></header>
@@ -39,6 +40,13 @@ pub view Advice() {
       " a month, with {count(@advised.reviews, "review")}. "
       {comparison()}
     </p>
+    if not @split.is_empty() {
+      <p id="split-bands">
+        "They split the back-test's "
+        if @split.size == 1 { "band " } else { "bands " }
+        "{@split.map(band => wording.scores(band)).join(" and ")}, so the advice assumes an even spread of cases there."
+      </p>
+    }
     <p id="staffing">{staffing()}</p>
     <button
       class="primary"

@@ -1,5 +1,5 @@
 import test_tabs { css, open_tab }
-import ./helpers { fill_in }
+import ./helpers { backtest_a, fill_in, paste }
 
 with test_tabs
 
@@ -80,4 +80,31 @@ test "a fraud wave needs far more staff" {
     "They cost $2,649,375 a month, with 4,551 reviews. That's $59,650 less than yours.",
     "Staff is the limit. With 74 reviewers, you could save a further $1,620,075.",
   ]
+}
+
+fn assuming(bands: Str) -> List<Text> {
+  ["They split the back-test's {bands}, so the advice assumes an even spread of cases there."]
+}
+
+test "the advice names just the bands that it splits" {
+  tab = open_tab("/")
+  expect tab.count(css("#split-bands")) == 0
+  paste(tab, backtest_a)
+  expect tab.texts(css("#split-bands")) == assuming("bands 50–59 and 90–99")
+
+  // It's now to review 50–84, and then 70–99.
+  tab.click("Use its rate")
+  fill_in(tab, "Applications a month", "101000")
+  expect tab.texts(css("#split-bands")) == assuming("band 80–89")
+  fill_in(tab, "Applications a month", "100000")
+  fill_in(tab, "Fraud rate, %", "0.1")
+  expect tab.count(css("#split-bands")) == 0
+}
+
+test "the advice for bands of any widths" {
+  tab = open_tab("/")
+  paste(tab, "0,19,6000,40\n20,59,3000,4\n60,84,900,56\n85,99,100,100")
+  expect tab.texts(css("#advice li"))[1] == "Review 76–99"
+  expect tab.has_text(css("#comparison"), "$1,117,475 a month, with 4,799 reviews.")
+  expect tab.texts(css("#split-bands")) == assuming("band 60–84")
 }

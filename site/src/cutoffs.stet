@@ -51,6 +51,10 @@ pub fn Cutoffs.span(self, decision: Decision) -> Span {
   }
 }
 
+pub fn Cutoffs.split_bands(self, bands: [Span]) -> List<Span> {
+  bands.filter(band => band.is_split_by(@review_from) or band.is_split_by(@decline_from))
+}
+
 // A cutoff that's moved past the other one pushes it along.
 pub fn Cutoffs.reviewing_from(self, cutoff: Cutoff) -> Cutoffs {
   Cutoffs { review_from: cutoff, decline_from: max(cutoff, @decline_from) }
