@@ -55,6 +55,11 @@ pub fn Backtest.spans(self) -> List<Span> { @bands.map(band => band.span) }
 
 pub fn Backtest.frauds(self) -> Int { total(@bands, :fraud) }
 
+// The frauds of the bands that lie wholly in a range.
+pub fn Backtest.frauds_within(self, span: Span) -> Int {
+  total(@bands.filter(band => span.low <= band.span.low and band.span.high <= span.high), :fraud)
+}
+
 pub fn Backtest.cases(self) -> Int { total(@bands, :honest) + @frauds() }
 
 // To the nearest 0.01%, with a half rounded up. It's none if that isn't a rate that can be entered.

@@ -20,3 +20,4 @@ rect.honest { opacity: 0.45 }
 ul { display: grid; grid-template-columns: repeat(auto-fit, minmax(min(16rem, 100%), 1fr)); gap: 0.7rem; margin: 0; padding: 0; list-style: none }
 li { margin: 0; padding: 0.75rem 0.9rem; border-radius: 0.5rem; background: color-mix(in srgb, var(--ink) 8%, transparent) }
 h3 { margin-bottom: 0.2rem; font-size: 0.95rem; color: var(--ink) }
+.evidence { margin-top: 0.3rem }

@@ -54,7 +54,10 @@ pub view Warnings() {
     <header><h2>"Score ranges that mislead"</h2></header>
     if @flags.is_empty() {
       <p class="hint">
-        "None stands out. Make fraud rarer, or add a second hump, to see one appear."
+        "None stands out."
+        if session.scenario.backtest is none {
+          " Make fraud rarer, or add a second hump, to see one appear."
+        }
       </p>
     }
     <ul>
@@ -62,6 +65,11 @@ pub view Warnings() {
         <li class.backwards={flag is :backwards(_, _)}>
           <h3>{heading(flag)}</h3>
           <Explanation flag={flag}/>
+          if session.scenario.backtest is some(backtest) {
+            <p class="evidence">
+              "This range holds {backtest.frauds_within(flag.span()).with_commas()} of the back-test's own frauds."
+            </p>
+          }
         </li>
       }
     </ul>
