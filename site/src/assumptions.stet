@@ -24,7 +24,9 @@ pub view Assumptions() {
       <h2>"Add a second hump"</h2>
       <SecondHump group={:honest} label="Unusual honest people"/>
       <SecondHump group={:fraud} label="Fraud in disguise"/>
-      if session.scenario.backtest is not none { <p class="hint">"Off while a back-test is in use."</p> }
+      if session.scenario.backtest is not none {
+        <p class="hint">"Off while a back-test is in use."</p>
+      }
     </section>
   </aside>
 }

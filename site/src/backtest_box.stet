@@ -23,6 +23,11 @@ pub view BacktestBox() {
 }
 
 view PasteForm() {
+  // A paste enters nothing but a back-test.
+  claim before enter(entry) { entry is :backtest(_) }
+  claim session.slide never called and session.start_drag never called
+  claim session.step_back never called and session.step_forward never called
+
   var text = ""
   var refusal: Refusal? = none
 

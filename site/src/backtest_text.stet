@@ -12,11 +12,18 @@ pub type Mistake = fields(Int) | lowest_score | highest_score | reversed | count
 pub type Refusal = bad_line(line: Int, mistake: Mistake) | flaw(Flaw)
 
 pub fn read(text: Str) -> Backtest {
+  // A paste is taken whole: each line that has a digit is one of the bands.
+  claim if succeeds {
+    every line in text.lines() { is_taken(unicode.trim(line), result.bands) }
+  }
+
   var bands = List<Band>(), is_first = true
   for index, untrimmed in text.lines() {
+    invariant every done in text.lines()[..index] { is_taken(unicode.trim(done), bands) }
+
     line = unicode.trim(untrimmed)
     if line.is_empty() { continue }
-    is_heading = is_first and not line.bytes.any(byte => byte.is_digit())
+    is_heading = is_first and not has_digit(line)
     is_first = false
     if is_heading { continue }
     bands.push(read_band(line) catch mistake { fail Refusal.bad_line(index + 1, mistake) })
@@ -25,7 +32,14 @@ pub fn read(text: Str) -> Backtest {
   Backtest.of(bands) catch flaw { fail Refusal.flaw(flaw) }
 }
 
-fn read_band(line: Str) -> Band {
+fn has_digit(line: Str) -> Bool { line.bytes.any(byte => byte.is_digit()) }
+
+spec fn is_taken(line: Str, bands: [Band]) -> Bool {
+  if not has_digit(line) { return true }
+  if read_band(line) returns band { bands.has(band) } else { false }
+}
+
+fn read_band(line: Str) -> Band fails Mistake {
   fields = line.split(if line.has('\t') { '\t' } else { ',' }).list()
   [first, second, third, fourth] = fields else fail Mistake.fields(fields.size)
   lowest = read_score(first) else fail Mistake.lowest_score

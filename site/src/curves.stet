@@ -24,7 +24,11 @@ fn top_for(scenario: Scenario) -> F64 {
 
 fn outline(scenario: Scenario, group: Group, top_height: F64) -> Text {
   heights = scenario.heights(group)
-  if scenario.backtest is none { plot.line(heights, top_height) } else { plot.steps(heights, top_height) }
+  if scenario.backtest is none {
+    plot.line(heights, top_height)
+  } else {
+    plot.steps(heights, top_height)
+  }
 }
 
 // The humps that are drawn, and can be dragged.
@@ -106,7 +110,10 @@ view TrueSize() {
   live rate = session.scenario.fraud_rate
   live size = F64(@rate) / F64(10_000 - @rate)
 
-  <path class="true-size fraud" d={plot.area_under(outline(session.scenario, :fraud, @top / @size))}/>
+  <path
+    class="true-size fraud"
+    d={plot.area_under(outline(session.scenario, :fraud, @top / @size))}
+  />
 }
 
 view AdvisedLine(decision: Decision) {

@@ -35,7 +35,9 @@ pub spec fn cover_the_scores(bands: [Span]) -> Bool {
     and bands[0].low == 0
     and bands[bands.size - 1].high == score_count
     and every i in 0..bands.size {
-      bands[i].low < bands[i].high and (i == 0 or bands[i].low == bands[i - 1].high)
+      bands[i].low < bands[i].high
+        and (i == 0 or bands[i].low == bands[i - 1].high)
+        and every earlier in 0..i { bands[earlier].high <= bands[i].low }
     }
 }
 

@@ -34,7 +34,10 @@ pub fn with_entry(take scenario: Scenario, entry: Entry) -> Scenario {
     result.honest == old scenario.honest and result.fraud == old scenario.fraud
   }
 
-  if scenario.backtest is not none and entry is :hump(_, _, _) | :second_hump(_, _) { return scenario }
+  if scenario.backtest is not none and entry is :hump(_, _, _) | :second_hump(_, _) {
+    return scenario
+  }
+
   match entry {
     :fraud_rate(rate) => scenario.fraud_rate = rate
     :applications(count) => scenario.applications = count

@@ -35,7 +35,7 @@ pub fn Histogram.of(weights: [Amount]) -> Histogram {
 
 pub fn Histogram.of_totals(take totals: List<Amount>) -> Histogram {
   require totals.size == score_count + 1 and totals[0] == 0
-  require every score in 0..score_count { totals[score] <= totals[score + 1] }
+  proved require every score in 0..score_count { totals[score] <= totals[score + 1] }
   claim every cutoff: Cutoff { result.below(cutoff) == old totals[cutoff] }
 
   Histogram { totals }

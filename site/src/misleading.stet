@@ -46,14 +46,32 @@ spec fn Flag.is_true(self, weights: Population, people: Population, bands: [Span
   }
 }
 
+// Both ends of a flag, and where it's divided, are edges of bands.
+spec fn Flag.keeps_to(self, bands: [Span]) -> Bool {
+  match self {
+    :mostly_honest(span) => keeps_to(span, bands)
+    :backwards(lower, higher) => keeps_to(lower, bands) and keeps_to(higher, bands)
+  }
+}
+
+spec fn keeps_to(span: Span, bands: [Span]) -> Bool {
+  every band in bands {
+    not (band.low < span.low < band.high) and not (band.low < span.high < band.high)
+  }
+}
+
 pub fn flags(weights: Population, people: Population, bands: [Span]) -> List<Flag> {
   proved require cover_the_scores(bands)
   claim never panics
-  claim every flag in result { flag.is_true(weights, people, bands) }
+  claim every flag in result {
+    flag.is_true(weights, people, bands) and flag.keeps_to(bands)
+  }
 
   var found = List<Flag>()
   for pool in pools(weights, bands) {
-    invariant every flag in found { flag.is_true(weights, people, bands) }
+    invariant every flag in found {
+      flag.is_true(weights, people, bands) and flag.keeps_to(bands)
+    }
 
     (lower, higher) = worst_split(weights, pool, bands) else continue
     if is_deep_enough(weights, lower, higher) and dent(people, lower, higher) > 0 {
@@ -62,7 +80,9 @@ pub fn flags(weights: Population, people: Population, bands: [Span]) -> List<Fla
   }
 
   for span in runs(bands, band => only_looks_guilty(weights, people, band)) {
-    invariant every flag in found { flag.is_true(weights, people, bands) }
+    invariant every flag in found {
+      flag.is_true(weights, people, bands) and flag.keeps_to(bands)
+    }
 
     counts = people.within(span)
     if holds_enough_fraud(weights, span) and counts.honest > counts.fraud {
@@ -82,8 +102,26 @@ fn only_looks_guilty(weights: Population, people: Population, band: Span) -> Boo
 
 // The longest runs of bands that pass the test.
 fn runs(bands: [Span], passes: fn(Span) -> Bool) -> List<Span> {
+  proved require cover_the_scores(bands)
+  claim every span in result {
+    keeps_to(span, bands) and every band in bands {
+      if span.low <= band.low < span.high { passes(band) }
+    }
+  }
+
   var found = List<Span>(), low = 0
-  for band in bands {
+  for at, band in bands {
+    invariant every span in found {
+      keeps_to(span, bands) and every other in bands {
+        if span.low <= other.low < span.high { passes(other) }
+      }
+    }
+
+    invariant 0 <= low <= score_count and every other in bands { not other.is_split_by(low) }
+    invariant every other in bands[..at] {
+      if low <= other.low { passes(other) }
+    }
+
     if passes(band) { continue }
     if low < band.low { found.push(Span { low, high: band.low }) }
     low = band.high
@@ -103,11 +141,21 @@ fn dent(people: Population, lower: Span, higher: Span) -> i128 {
 // Merges neighboring bands until the share of fraud rises from each pool to the next. Wherever the
 // score runs backwards then lies inside one pool.
 fn pools(weights: Population, bands: [Span]) -> List<Span> {
+  proved require cover_the_scores(bands)
+  claim every pool in result { keeps_to(pool, bands) }
+
   var found = List<Span>()
-  for band in bands {
+  for at, band in bands {
+    invariant every earlier in found {
+      keeps_to(earlier, bands) and at > 0 and earlier.high <= bands[at - 1].high
+    }
+
     var pool = band
     if weights.within(pool).total() == 0 { continue }
     while found.last() is some(previous) and dent(weights, previous, pool) >= 0 {
+      invariant every earlier in found { keeps_to(earlier, bands) and earlier.high <= band.high }
+      invariant keeps_to(pool, bands) and pool.high == band.high
+
       pool.low = previous.low
       _ = found.pop()
     }
@@ -119,7 +167,10 @@ fn pools(weights: Population, bands: [Span]) -> List<Span> {
 }
 
 fn worst_split(weights: Population, pool: Span, bands: [Span]) -> (Span, Span)? {
-  claim if result is some((lower, higher)) { lower.high == higher.low }
+  proved require cover_the_scores(bands) and keeps_to(pool, bands)
+  claim if result is some((lower, higher)) {
+    lower.high == higher.low and keeps_to(lower, bands) and keeps_to(higher, bands)
+  }
 
   splits = bands.filter(band => pool.is_split_by(band.low)).map(band => {
     (Span { low: pool.low, high: band.low }, Span { low: band.low, high: pool.high })

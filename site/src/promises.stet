@@ -1,12 +1,13 @@
-// The three rules of SPEC.md, each proved for every scenario that the page can hold.
-// `Scenario.desk`, `Desk.cheapest` and `outcome_rows` claim always to return, so none is left out.
-// The claims about the rate's controls are in assumptions.stet and app.stet.
+// The three rules of SPEC.md, and one for back-tests, each proved for every scenario that the page
+// can hold. `Scenario.desk`, `Desk.cheapest` and `outcome_rows` claim always to return, so none is
+// left out. The claims about the rate's controls are in assumptions.stet and app.stet.
+import ./backtest { Backtest, edges_are_nearest, total }
 import ./cheapest { Desk }
 import ./cutoffs { Cutoffs, Decision }
 import ./histogram { Histogram, has_shape }
 import ./outcome_rows { outcome_rows }
 import ./population { cases_given, outcome_counts_each_score }
-import ./scenario { FraudRate, Scenario }
+import ./scenario { FraudRate, Group, Scenario }
 
 pub proof fn counts_total_the_applications(scenario: Scenario, cutoffs: Cutoffs) {
   spec outcome = scenario.desk().people.outcome(cutoffs)
@@ -69,6 +70,36 @@ pub proof fn no_pair_that_fits_is_cheaper(desk: Desk, other: Cutoffs) {
 // At any other rate, the whole cases still follow the very same two shapes.
 pub proof fn rarity_changes_neither_shape(scenario: Scenario, fraud_rate: FraudRate) {
   spec people = Scenario { ..scenario, fraud_rate }.desk().people
-  claim has_shape(people.honest, scenario.honest.weights())
-  claim has_shape(people.fraud, scenario.fraud.weights())
+  claim if scenario.backtest is some(backtest) {
+    backtest.is_shape_of(people.honest, :honest) and backtest.is_shape_of(people.fraud, :fraud)
+  } else {
+    has_shape(people.honest, scenario.honest.weights())
+      and has_shape(people.fraud, scenario.fraud.weights())
+  }
+}
+
+// At any rate and volume, a group's count below either edge of a band is less than one case from
+// the back-test's share. So if the group is as large as the back-test's, the band has its very
+// count.
+pub proof fn a_backtest_gives_its_shares(
+  scenario: Scenario,
+  backtest: Backtest,
+  group: Group,
+  at: Int,
+) {
+  require scenario.backtest == backtest and 0 <= at < backtest.bands.size
+
+  spec people = scenario.desk().people
+  spec cases = if group == :honest { people.honest } else { people.fraud }
+  spec band = backtest.bands[at]
+  spec whole = total(backtest.bands, group)
+  spec before = total(backtest.bands[..at], group)
+  claim (cases.below(band.span.low) * whole - cases.total() * before).abs() < whole
+  claim (cases.below(band.span.high) * whole - cases.total() * (before + band.cases(group))).abs()
+    < whole
+  claim if cases.total() == whole {
+    cases.between(band.span.low, band.span.high) == band.cases(group)
+  }
+
+  edges_are_nearest(backtest, cases, group, at)
 }

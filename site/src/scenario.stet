@@ -2,7 +2,7 @@
 import json { Json }
 import ./backtest { Backtest }
 import ./cheapest { Desk }
-import ./cutoffs { Cutoffs, Span, single_scores }
+import ./cutoffs { Cutoffs, Span, cover_the_scores, single_scores }
 import ./histogram { Amount, Histogram, rounded_share }
 import ./population { Population, Prices }
 import ./shape { Shape }
@@ -56,6 +56,8 @@ pub fn Scenario.heights(self, group: Group) -> List<F64> {
 }
 
 pub fn Scenario.bands(self) -> List<Span> {
+  claim cover_the_scores(result)
+
   if @backtest is some(pasted) { pasted.spans() } else { single_scores }
 }
 

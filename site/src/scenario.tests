@@ -88,7 +88,12 @@ fn shares_by_hand(curve: Shape) -> List<F64> {
 
 // Half a case is for rounding to whole cases, and a two-hundredth is for the weights.
 test "below every cutoff, the cases are what the bell curves give" (drawn: Scenario) {
-  scenario = Scenario { ..drawn, applications: each(drawn.applications, 10_000_000), backtest: none }
+  scenario = Scenario {
+    ..drawn,
+    applications: each(drawn.applications, 10_000_000),
+    backtest: none,
+  }
+
   people = scenario.population()
   for (cases, curve) in [(people.honest, scenario.honest), (people.fraud, scenario.fraud)] {
     shares = shares_by_hand(curve)
