@@ -56,14 +56,9 @@ pub fn Backtest.of(take bands: List<Band>) -> Backtest {
   bands.sort_by(band => band.span.low)
   var covered = 0
   for at, band in bands {
-    invariant at <= covered <= score_count
     invariant covered == if at == 0 { 0 } else { bands[at - 1].span.high }
     invariant at == 0 or bands[0].span.low == 0
     invariant every i in 1..at { bands[i].span.low == bands[i - 1].span.high }
-    invariant every i in 0..at {
-      bands[i].span.high <= covered
-        and every earlier in 0..i { bands[earlier].span.high <= bands[i].span.low }
-    }
 
     if band.span.low > covered { fail Flaw.missing(covered) }
     if band.span.low < covered { fail Flaw.covered_twice(band.span.low) }
@@ -191,8 +186,6 @@ pub proof fn edges_are_nearest(backtest: Backtest, cases: Histogram, group: Grou
 
   prove backtest.gives(group, cases.total(), at, band.span.low, low)
   prove backtest.gives(group, cases.total(), at, band.span.high, high)
-  widening_keeps_nearest(low, cases.total() * before, whole, band.width())
-  widening_keeps_nearest(high, cases.total() * (before + band.cases(group)), whole, band.width())
 }
 
 proof fn widening_keeps_nearest(number: Int, numerator: Int, denominator: Int, width: Int) {

@@ -111,12 +111,6 @@ fn runs(bands: [Span], passes: fn(Span) -> Bool) -> List<Span> {
 
   var found = List<Span>(), low = 0
   for at, band in bands {
-    invariant every span in found {
-      keeps_to(span, bands) and every other in bands {
-        if span.low <= other.low < span.high { passes(other) }
-      }
-    }
-
     invariant 0 <= low <= score_count and every other in bands { not other.is_split_by(low) }
     invariant every other in bands[..at] {
       if low <= other.low { passes(other) }
@@ -145,16 +139,11 @@ fn pools(weights: Population, bands: [Span]) -> List<Span> {
   claim every pool in result { keeps_to(pool, bands) }
 
   var found = List<Span>()
-  for at, band in bands {
-    invariant every earlier in found {
-      keeps_to(earlier, bands) and at > 0 and earlier.high <= bands[at - 1].high
-    }
-
+  for band in bands {
     var pool = band
     if weights.within(pool).total() == 0 { continue }
     while found.last() is some(previous) and dent(weights, previous, pool) >= 0 {
       invariant every earlier in found { keeps_to(earlier, bands) and earlier.high <= band.high }
-      invariant keeps_to(pool, bands) and pool.high == band.high
 
       pool.low = previous.low
       _ = found.pop()
