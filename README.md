@@ -17,7 +17,7 @@ It's written in Stet, whose pages are experimental, and it has no server.
 - The advice follows the whole cases, so that it agrees with the table. With only a handful of frauds it fits their rounding: 77 applications get cutoffs that "cost $0". The score chart marks it with dashed lines.
 - Among equally cheap cutoffs, the advice has the fewest reviews, then the highest review cutoff, and then the highest decline cutoff.
 - "Accurate" means the area under the curve of catches against false alarms.
-- A whole drag or slide is one step to undo. Whatever is entered in the middle of a drag on the chart counts as if it had come before it. Undo and Redo drop the drag.
+- A whole drag or slide is one step to undo. Whatever is entered in the middle of a drag on the chart counts as if it had come before it. Undo and Redo drop the drag, and a paste drops that of a peak.
 - A scenario lasts for its tab. A reload keeps it, though not what there was to undo, and a new tab starts over.
 
 A range of scores can mislead in two ways. Each is looked for in the smooth curves, and is flagged only if the whole cases show it too. Its percentages get as many decimals as it takes to show the difference.
@@ -34,7 +34,7 @@ Each line is a band: lowest score, highest score, honest count, fraud count.
 - Tabs or commas separate the fields. On a line with tabs, a count may have thousands commas, in groups of three. Blank lines, spaces around fields, tabs at either end of a line, and a first nonblank line with no digits are ignored.
 - Bands come in any order and any widths, and cover each score from 0 to 99 once. Counts are whole, from 0 to 100,000,000, and each group needs at least one case.
 - A paste is taken whole or not at all, and changes nothing but the two shapes. A refusal keeps the text. It names the first bad line, counting every line, or else the lowest score that's missing or covered twice, or else the empty group.
-- A back-test gives both shapes, with each band's cases spread evenly over its scores. At any rate and volume, each group's count below every band's edge is less than one case from the back-test's share, so at its own totals you get back its very counts.
+- A back-test gives both shapes, with each band's cases spread evenly over its scores. At any rate and volume, each group's count below every band's edge is less than one case from the back-test's share, so at its own totals you get back its very counts. A rate goes in steps of 0.01%, so above 10,000 cases its own totals can't always be set exactly.
 - The humps are kept behind it, and can't be changed until "Back to drawn curves". Pasting and going back are each one step to undo, and a reload keeps both the back-test and the humps.
 - Its own fraud rate is shown to the nearest 0.01%, halves up. "Use its rate" enters that rounded rate, and is off if that is outside 0.01% to 50%.
 - The advice names each band that a recommended cutoff splits, since it assumes an even spread there.
@@ -42,27 +42,31 @@ Each line is a band: lowest score, highest score, honest count, fraud count.
 - The box offers the back-test in use, in order and with commas. It keeps its text when you go back to drawn curves.
 
 ## What's proved
-These hold for every scenario that the page can hold. Working out the counts, the table's rows and the cheapest cutoffs is proved always to finish with an answer. SPEC.md's three rules come first, and are in site/src/promises.stet.
+These hold for every scenario that the page can hold, with drawn curves or a back-test. Working out the counts, the table's rows and the cheapest cutoffs is proved always to finish with an answer. SPEC.md's three rules come first, and are in site/src/promises.stet.
 
 | Rule | Where the proof stops |
 |-|-|
 | The Accept, Review and Decline rows each show the honest and fraudulent cases whose scores get that decision. They add up to the All row, which totals the applications. | At the text of the Honest, Fraud and Total cells. The Scores and Cost cells are only tested. |
 | The recommended cutoffs fit the review capacity, and no pair of whole scores that fits costs less. Ties are broken in the order above (cheapest.stet). | At the cutoffs, their cost and their reviews, as numbers. |
-| Changing fraud's rarity changes neither shape. At any rate, each group's count below every cutoff is within half a case of the share that its curve gives. | It takes a curve's weights, which are in billionths, as given. That they're a bell curve is only tested. |
+| Changing fraud's rarity changes neither shape. At any rate, each group's count below every cutoff is within half a case of the share that its curve gives. | It takes a drawn curve's weights, which are in billionths, as given. That they're a bell curve is only tested. A back-test's shares are exact. |
+| With a back-test, at any rate and volume, each group's count below every band's edge is less than one case from the back-test's share. If the group is as large as the back-test's, each band has its very count (promises.stet). | At the counts. |
+| A paste that's taken is taken whole: each line with a digit is one of its bands, they cover each score once, and neither group is empty (backtest_text.stet, backtest.stet). Entering it changes nothing else, and no entry changes the humps behind it (entry.stet). The box's form enters nothing but a back-test (backtest_box.stet). | Reading a line's four numbers, that good text is taken at all, what a refusal names, and that it enters nothing, are only tested. |
+| A back-test's rate is the nearest 0.01%, halves up, and can be used just when that's from 0.01% to 50% (backtest.stet). | At the number. The rate that's shown, and the button, are only tested. |
 | The rate's slider and field enter nothing but a rate (assumptions.stet). Entering a rate changes nothing else, and no other entry changes the rate (entry.stet). No step that's added to the history changes both the rate and anything else (app.stet). | It relies on Stet's experimental model of a page. That Undo and Redo go back and forth over just those steps, and that the rate is the one you typed or slid to, is only tested. |
 | The comparison with your cutoffs is true. The reviewers named in "Staff is the limit" are the fewest who save that much, and no staff saves more. If it says that more would save nothing, that's so (savings.stet). | At which sentence is chosen, and its numbers. |
-| Whatever is flagged is true of the counts, and looking for flags can't panic (misleading.stet). | At the counts. That every misleading range gets a flag, and the percentages in its words, are only tested. |
+| Whatever is flagged is true of the counts, no flag splits a band, and looking for flags can't panic (misleading.stet). | At the counts, and it takes the curves' weights as given. That every misleading range gets a flag, and the percentages and back-test frauds in its words, are only tested. |
 | A drag on the chart, or an arrow key on a peak, changes nothing but its own hump or cutoff. A cutoff pushes the other no further than it must (handles.stet). | Where the hump or the cutoff ends up, and that it moves at all, is only tested. |
 
 No proof says what a view draws, or that session.stet and the views hand these functions the scenario that's on the screen.
 
 ## What's only tested
-- **The page's words and figures.** Page tests compare the table, the advice and the flags with figures that were worked out separately, including during a drag and after a main or a second hump has moved. Another takes drawn entries, key presses, undoing, redoing and reloading, and checks the table and the advice against a plain list of scenarios. A third interrupts drags with keys, entries, Undo, Redo and a second finger, and checks the whole history.
-- **Finding the flags.** They're compared with a slow model that tries every range, and both thresholds are tried from each side.
+- **The page's words and figures.** Page tests compare the table, the advice and the flags with figures that were worked out separately, including during a drag and after a main or a second hump has moved. Another takes drawn entries, pastes, key presses, undoing, redoing and reloading, and checks the table and the advice against a plain list of scenarios. A third interrupts drags with keys, entries, Undo, Redo and a second finger, and checks the whole history.
+- **Finding the flags.** They're compared with a slow model that tries every range, or for a back-test one that uses its own counts, and both thresholds are tried from each side.
 - **The curves.** A hump agrees with a table of the normal distribution. In drawn scenarios, of up to 10,000,000 applications, each count below a cutoff is within 0.505 of a case of what the formula for a bell curve gives.
-- **The rest:** the accuracy, the charts, reading a typed rate, dragging, undo and saving.
+- **The layout,** in Chromium: that the thumbs are on the cutoff lines, that no flag mark cuts a word, and that the table fits a phone. Figures too long for a phone make the table scroll sideways.
+- **The rest:** the accuracy, the charts, the bands that the advice names, reading a typed rate or cost, dragging, undo and saving.
 
 Some guards in the drawing and the sliders, such as that a slider's position is on its scale, are checked at run time. `stet check -v` lists them.
 
 ## Stet's parts
-The page uses the look, data_table, range_slider, shortcuts, toasts, icons and undo. It leaves out tooltips, since a committee at a projector needs the explanations in sight. There's no part for charts, so they are SVG. The scenario is saved with plain `Storage`, since with a `storage.slot` the compiler refuses the claims about the rate's controls.
+The page uses the look, data_table, range_slider, shortcuts, toasts, icons and undo. It leaves out tooltips, since a committee at a projector needs the explanations in sight. The back-test's box is a plain textarea, since code_view's `CodeField` takes over the Tab key, which here should lead to the button. Its lines aren't read by data_table's clipboard_text, which knows only tabs. There's no part for charts, so they are SVG. The scenario is saved with plain `Storage`, since with a `storage.slot` the compiler refuses the claims about the rate's controls.

@@ -44,8 +44,8 @@ pub proof fn the_table_totals_the_applications(scenario: Scenario) {
   claim rows.size == 4 and rows[3].decision == "All" and rows[3].shows(honest, fraud)
   claim honest + fraud == scenario.applications and fraud == scenario.frauds()
 
-  outcome_counts_each_score(people, scenario.cutoffs, :accept)  // The first row,
-  outcome_counts_each_score(people, scenario.cutoffs, :review)  // the second
+  outcome_counts_each_score(people, scenario.cutoffs, :accept)   // The first row,
+  outcome_counts_each_score(people, scenario.cutoffs, :review)   // the second
   outcome_counts_each_score(people, scenario.cutoffs, :decline)  // and the third.
 
   // The three decisions' ranges cover every score once.
