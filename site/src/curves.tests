@@ -325,10 +325,11 @@ fn interrupt(tab: BrowserTab, gesture: Gesture, interruption: Interruption) {
   }
 }
 
-// The page starts with a step to undo and a step to redo.
+// The page starts with a step to undo and a step to redo. The window is tall enough that no
+// control scrolls the chart away when it gets the focus.
 fn tab_with_history() -> BrowserTab {
   tab = open_tab("/")
-  tab.resize(1280, 1400)
+  tab.resize(1280, 1700)
   tab.press_in("How common fraud is", "left")
   tab.press("left")
   tab.press("ctrl+z")
