@@ -1,6 +1,6 @@
 # Where to Draw the Cutoff
 
-A page for a risk committee that has been told that a fraud score is highly accurate. Drag the honest and fraudulent score curves, set how rare fraud is, and drag two cutoffs that divide the applications into accept, review and decline. The page shows the catches, false alarms, workload and cost, recommends the cheapest cutoffs that the staff can handle, and flags score ranges that mislead. To judge a real score, paste its back-test in place of the drawn curves. The arrow keys move peaks and cutoffs too, and with Shift they change a spread in tenths. Escape drops a drag on the chart, though not on a slider.
+A page for a risk committee that has been told that a fraud score is highly accurate. Drag the honest and fraudulent score curves, set how rare fraud is, and drag two cutoffs that divide the applications into accept, review and decline. The page shows the catches, false alarms, workload and cost, recommends the cheapest cutoffs that the staff can handle, and flags score ranges that mislead. The outcome table is for a month, or for every 1,000 applications. To judge a real score, paste its back-test in place of the drawn curves. The arrow keys move peaks and cutoffs too, and with Shift they change a spread in tenths. Escape drops a drag on the chart, though not on a slider.
 
     stet run --watch    # serves the page
     stet test           # runs the tests, some of them in Chromium
@@ -14,7 +14,7 @@ It's written in Stet, whose pages are experimental, and it has no server.
 - A sideways drag keeps a curve's height, so that the peak stays under the pointer. Near either end of the scale that widens the curve. The arrow keys keep the spread.
 - A review always finds the truth. So a fraud that's reviewed or declined is a catch, and an honest applicant who is reviewed or declined is a false alarm.
 - The cost is that of the accepted frauds, the declined honest customers and the reviews. Idle reviewers cost nothing. Prices are whole dollars, and may be typed as "$3,000".
-- The advice follows the whole cases, so that it agrees with the table. With only a handful of frauds it fits their rounding: 77 applications get cutoffs that "cost $0". The score chart marks it with dashed lines.
+- The advice follows the whole cases, so that it agrees with the table. With only a handful of frauds it fits their rounding: 77 applications get cutoffs that "cost $0". The score chart marks it with dashed lines, and labels a cutoff of 100 "none".
 - Among equally cheap cutoffs, the advice has the fewest reviews, then the highest review cutoff, and then the highest decline cutoff.
 - "Accurate" means the area under the curve of catches against false alarms.
 - A whole drag or slide is one step to undo. Whatever is entered in the middle of a drag on the chart counts as if it had come before it. Undo and Redo drop the drag, and a paste drops that of a peak.
@@ -23,6 +23,13 @@ It's written in Stet, whose pages are experimental, and it has no server.
 A range of scores can mislead in two ways. Each is looked for in the smooth curves, and is flagged only if the whole cases show it too. Its percentages get as many decimals as it takes to show the difference.
 - **Mostly honest** is a longest run of scores at each of which fraud's curve is the taller one, but an applicant is more likely honest. It's too slight to flag if it holds under 1% of the fraud curve.
 - **Runs backwards** is a dent in the curve of catches against false alarms, where lower scores are more often fraud than higher ones. A string pulled tight over that curve bridges each dent. The range is the scores under one bridge, split where the dent is deepest. It's too slight to flag if the triangle from its two ends to that point covers under 0.05% of the chart.
+
+## Per 1,000 applications
+- A figure's exact value is the month's, times 1,000, divided by the month's applications, however few those are. Each is shown in whole people or dollars, less than one from that value. So a 0 may hide a rare case, and may stand beside a cost.
+- The table still adds up, across and down, to 1,000 applications. Rounding each figure to its nearest would sometimes give 999 or 1,001, which SPEC.md rules out. So of the roundings that add up, it shows the one whose errors, totals included, come to the least. That's the nearest for every figure whenever those add up.
+- The costs add up to the All row in the same way. The ticket leaves that open, and it can put a cost on the further of its two whole dollars.
+- Among equally close roundings, frauds and costs go up before the honest do, and a stricter decision's before a milder one's.
+- The switch changes only the table and its note. Everything else stays monthly, including the warning that the staff can't do the reviews. It's no step to undo, and the page opens and reloads on the month.
 
 ## A back-test
 Each line is a band: lowest score, highest score, honest count, fraud count.
