@@ -54,9 +54,9 @@ view Page() {
       <Figures/>
       <Assumptions/>
       <TradeoffChart/>
-      <BacktestBox/>
       <Advice/>
       <OutcomeTable/>
+      <BacktestBox/>
       <Warnings/>
     </main>
     <toasts.ToastList/>

@@ -53,3 +53,10 @@ test "the verdict sets the accuracy beside the false alarms, if there are any" {
   tab.type("Review from", "100")
   expect tab.texts(css(".lead")) == [accuracy, "These cutoffs raise no alarms"]
 }
+
+test "below the figures come the advice, the table and then the back-test's box" {
+  tab = open_tab("/")
+  tab.resize(each(390, 1280), 720)
+  panels = [".figures", "#advice", "#outcomes", "#backtest"].map(it => tab.bounding_box(css(it)))
+  for i in 1..panels.size { expect panels[i - 1].y + panels[i - 1].height <= panels[i].y }
+}

@@ -400,7 +400,7 @@ test "a finger that brushes the chart and scrolls doesn't drop the mouse's drag"
 
 test "a paste in the middle of a drag drops a peak, but not a cutoff" {
   tab = open_tab("/")
-  tab.resize(1280, 1400)
+  tab.resize(1280, 2100)
   gesture = each(Gesture.fraud_peak, Gesture.review_line)
   tab.type("Back-test", backtest_a)
   grab(tab, gesture.start_x, gesture.start_y)
