@@ -2,6 +2,7 @@
 import icons { Icon }
 import ./cutoffs { Decision }
 import ./handles { Drag, Handle, Spot }
+import ./histogram { score_count }
 import ./plot
 import ./scenario { Group, Scenario }
 import ./session
@@ -118,14 +119,16 @@ view TrueSize() {
 
 view AdvisedLine(decision: Decision) {
   live cutoff = session.advised.cutoffs.span(decision).low
+  live is_past_scores = @cutoff == score_count
+  live start = if @is_past_scores { "none" } else { "from {@cutoff}" }
 
   <div
     class="advised {decision.name}"
     role="img"
-    aria-label="Recommended: {decision.name} from {@cutoff}"
+    aria-label="Recommended: {decision.name} {@start}"
     style.left="{@cutoff}%"
   >
-    <span>"{@cutoff}"</span>
+    <span>if @is_past_scores { "none" } else { "{@cutoff}" }</span>
   </div>
 }
 

@@ -59,6 +59,22 @@ test "the recommended cutoffs are marked beside ours, and follow the advice" {
   expect tab.texts(css(".advised")) == ["60", "60"]
 }
 
+test "an advised cutoff of 100 is marked none, and stays inside the panel" {
+  tab = open_tab("/")
+  tab.resize(each(320, 1280), 720)
+  paste(tab, backtest_a)
+  fill_in(tab, "Fraud rate, %", "0.1")
+  expect tab.texts(css("#advice li b")) == ["0–69", "70–99", "none"]
+  expect tab.texts(css(".advised")) == ["70", "none"]
+  expect tab.name_of(css(".advised.decline")) == "Recommended: decline none"
+  expect tab.attribute(css(".advised.decline"), "style") == "left: 100%;"
+  (panel, tag) = (tab.bounding_box(css("#scores")), tab.bounding_box(css(".advised.decline span")))
+  expect tag.x + tag.width <= panel.x + panel.width
+  fill_in(tab, "A missed fraud", "0")
+  expect tab.texts(css(".advised")) == ["none", "none"]
+  expect tab.name_of(css(".advised.review")) == "Recommended: review none"
+}
+
 // A browser runs the center of a 16 pixel thumb from 8 pixels inside one end to 8 inside the other.
 fn thumb_center(tab: BrowserTab, label: Str) -> F64 {
   [some(low), some(high)] = ["min", "max"].map(name => tab.attribute(label, name)?.to_float())
