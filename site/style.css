@@ -68,3 +68,12 @@ main { display: grid; gap: 0.9rem; grid-template-columns: minmax(0, 1fr) }
 @media (width >= 78rem) and (height >= 44rem) {
   main > aside { position: sticky; top: 0.9rem }
 }
+
+/* A projector is short, so the spacing gives way to keep the four figures in sight. */
+@media (width >= 78rem) and (height < 50rem) {
+  .page { padding-top: 0.6rem }
+  .page, main { row-gap: 0.5rem }
+  .masthead hgroup { display: flex; flex-wrap: wrap; gap: 0 1rem; align-items: baseline }
+  #scores, #tradeoff { padding-block: 0.6rem }
+  :is(#scores, #tradeoff) h2 { margin-bottom: 0 }
+}

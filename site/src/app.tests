@@ -60,3 +60,15 @@ test "below the figures come the advice, the table and then the back-test's box"
   panels = [".figures", "#advice", "#outcomes", "#backtest"].map(it => tab.bounding_box(css(it)))
   for i in 1..panels.size { expect panels[i - 1].y + panels[i - 1].height <= panels[i].y }
 }
+
+test "on a projector, the score chart and the four figures are in sight without scrolling" {
+  tab = open_tab("/")
+  tab.resize(1280, 720)
+  expect tab.texts(css(".amount")) == ["886", "5,169", "4,263", "$717,675"]
+  boxes = tab.bounding_boxes(css("#scores, .figures, .amount"))
+  expect boxes.size == 6
+  for box in boxes {
+    expect 0.0 <= box.y and box.y + box.height <= 720.0
+    expect 0.0 <= box.x and box.x + box.width <= 1280.0
+  }
+}
