@@ -128,7 +128,9 @@ view AdvisedLine(decision: Decision) {
     aria-label="Recommended: {decision.name} {@start}"
     style.left="{@cutoff}%"
   >
-    <span>if @is_past_scores { "none" } else { "{@cutoff}" }</span>
+    <span>
+      if @is_past_scores { "none" } else { "{@cutoff}" }
+    </span>
   </div>
 }
 
