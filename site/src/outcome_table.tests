@@ -1,5 +1,5 @@
-import test_tabs { css, open_tab }
-import ./helpers { fill_in, table_rows }
+import test_tabs { BrowserTab, css, open_tab }
+import ./helpers { backtest_a, fill_in, paste, table_rows }
 
 with test_tabs
 
@@ -58,7 +58,10 @@ test "the honest people in a curve's far tail are counted" {
 test "on a phone it's still a table, with all of its columns in sight" {
   tab = open_tab("/")
   tab.resize(each(320, 390), 800)
+  tab.click(each("A month", "Per 1,000 applications"))
   panel = tab.bounding_box(css("#outcomes"))
+  switch = tab.bounding_box(css("#outcomes .segmented"))
+  expect switch.x + switch.width <= panel.x + panel.width - 16.0
   cells = tab.bounding_boxes(css("#outcomes :is(th, td)"))
   expect cells.size == 30
   for row in cells.chunks(6) {
@@ -67,4 +70,133 @@ test "on a phone it's still a table, with all of its columns in sight" {
   }
 
   expect not tab.overflows_horizontally(css("html"))
+}
+
+fn tab_per_thousand() -> BrowserTab {
+  tab = open_tab("/")
+  tab.click("Per 1,000 applications")
+  tab
+}
+
+fn chosen(tab: BrowserTab) -> List<Text> { tab.texts(css(`#outcomes [aria-pressed="true"]`)) }
+
+const opening_per_thousand: List<Text> = [
+  "Accept 0–51 938 1 939 $2,850",
+  "Review 52–59 41 2 43 $1,066",
+  "Decline 60–99 11 7 18 $3,261",
+  "All 0–99 990 10 1,000 $7,177",
+]
+
+test "the switch changes only the table and its note, and switching back gives the month" {
+  tab = open_tab("/")
+  the_rest = css(".masthead, main > :not(#outcomes), #outcomes th")
+  (month, others) = (table_rows(tab), tab.texts(the_rest))
+  expect chosen(tab) == ["A month"] and not tab.has_text(css("#outcomes .hint"), "rounded")
+
+  tab.click("Per 1,000 applications")
+  expect chosen(tab) == ["Per 1,000 applications"] and table_rows(tab) == opening_per_thousand
+  expect tab.has_text(css("#outcomes .hint"), "rounded")
+  expect tab.has_text(css("#outcomes .hint"), "a 0 may hide a rare case")
+  expect tab.texts(the_rest) == others and tab.is_disabled("Undo")
+  expect tab.texts(css("#cost .amount")) == ["$717,675"]
+  expect tab.has_text(css("#comparison"), "$467,200 a month")
+
+  tab.click("A month")
+  expect table_rows(tab) == month and month[0] == "Accept 0–51 93,831 114 93,945 $285,000"
+  expect tab.texts(the_rest) == others and tab.is_disabled("Undo")
+}
+
+test "a small month is scaled up, Undo stays per 1,000, and a reload goes back to the month" {
+  tab = tab_per_thousand()
+  fill_in(tab, "Applications a month", "200")
+  expect table_rows(tab) == [
+    "Accept 0–51 940 0 940 $0",
+    "Review 52–59 40 5 45 $1,125",
+    "Decline 60–99 10 5 15 $3,000",
+    "All 0–99 990 10 1,000 $4,125",
+  ]
+  tab.click("Undo")
+  expect table_rows(tab) == opening_per_thousand
+  tab.reload()
+  expect chosen(tab) == ["A month"]
+  expect table_rows(tab)[3] == "All 0–99 99,000 1,000 100,000 $717,675"
+}
+
+test "per 1,000, the warning about the staff is still for the month" {
+  tab = tab_per_thousand()
+  expect tab.count(css("#outcomes .alert")) == 0
+  fill_in(tab, "Applications a month", "10000000")
+  expect table_rows(tab) == [
+    "Accept 0–51 938 1 939 $2,842",
+    "Review 52–59 41 2 43 $1,066",
+    "Decline 60–99 11 7 18 $3,261",
+    "All 0–99 990 10 1,000 $7,169",
+  ]
+  expect tab.has_text(css("#outcomes .alert"), "The staff can't do all of these reviews")
+
+  // The month's 9 reviews fit, though the table's 45 wouldn't.
+  fill_in(tab, "Applications a month", "200")
+  fill_in(tab, "Monthly cases each", "1")
+  expect tab.count(css("#outcomes .alert")) == 0
+}
+
+test "per 1,000, an empty range has nobody" {
+  tab = tab_per_thousand()
+  tab.type("Decline from", "100")
+  tab.type("Review from", "100")
+  expect table_rows(tab) == [
+    "Accept 0–99 990 10 1,000 $25,000",
+    "Review none 0 0 0 $0",
+    "Decline none 0 0 0 $0",
+    "All 0–99 990 10 1,000 $25,000",
+  ]
+}
+
+test "per 1,000, the table follows a back-test and its rate" {
+  tab = tab_per_thousand()
+  paste(tab, backtest_a)
+  expect table_rows(tab) == [
+    "Accept 0–51 951 2 953 $5,850",
+    "Review 52–59 16 1 17 $414",
+    "Decline 60–99 23 7 30 $6,900",
+    "All 0–99 990 10 1,000 $13,164",
+  ]
+  fill_in(tab, "Fraud rate, %", "0.1")
+  expect table_rows(tab) == [
+    "Accept 0–51 960 0 960 $575",
+    "Review 52–59 16 0 16 $405",
+    "Decline 60–99 23 1 24 $6,963",
+    "All 0–99 999 1 1,000 $7,943",
+  ]
+}
+
+// Each decision has a third of the people. The costs are $333.33 each for reviewing and declining.
+test "per 1,000, the table adds up where the nearest figures wouldn't" {
+  tab = tab_per_thousand()
+  paste(tab, "0,51,1,1\n52,59,1,0\n60,99,1,0")
+  fill_in(tab, "Applications a month", "3")
+  for label in ["A lost customer", "A review"] { fill_in(tab, label, "1") }
+  expect table_rows(tab) == [
+    "Accept 0–51 333 0 333 $0",
+    "Review 52–59 333 0 333 $333",
+    "Decline 60–99 334 0 334 $334",
+    "All 0–99 1,000 0 1,000 $667",
+  ]
+}
+
+// Reviewing everyone costs the most that a month can.
+test "per 1,000, the largest entries are priced exactly" {
+  tab = tab_per_thousand()
+  fill_in(tab, "Applications a month", "10000000")
+  fill_in(tab, "Fraud rate, %", "50")
+  for label in ["A missed fraud", "A lost customer", "A review"] { fill_in(tab, label, "1000000") }
+  expect table_rows(tab) == [
+    "Accept 0–51 474 57 531 $56,844,800",
+    "Review 52–59 21 90 111 $111,139,000",
+    "Decline 60–99 5 353 358 $5,490,200",
+    "All 0–99 500 500 1,000 $173,474,000",
+  ]
+  tab.type("Decline from", "100")
+  tab.type("Review from", "0")
+  expect table_rows(tab)[3] == "All 0–99 500 500 1,000 $1,000,000,000"
 }

@@ -5,16 +5,20 @@ import ./backtest_text
 import ./cutoffs { Decision }
 import ./entry { Entry }
 import ./helpers { Sketch, backtest_a, fill_in, paste }
-import ./outcome_rows { outcome_rows }
+import ./outcome_rows { outcome_rows, rows_per_thousand }
 import ./wording
 
 with test_tabs
 
-type Step = enter(Entry) | paste(Sketch) | refused_paste | undo | redo | reload
+type Step = enter(Entry) | paste(Sketch) | refused_paste | undo | redo | reload | switch
 type Steps = List<Step> where it.size <= 8
 
 // The scenarios so far, of which the page should show the one at `place`.
-data Timeline { scenarios: List<Scenario> = [stories.opening], place: Int = 0 }
+data Timeline {
+  scenarios: List<Scenario> = [stories.opening],
+  place: Int = 0,
+  is_per_thousand: Bool = false,
+}
 
 fn Timeline.current(self) -> Scenario { @scenarios[@place] }
 
@@ -101,6 +105,10 @@ fn step_in_both(tab: BrowserTab, edit timeline: Timeline, step: Step) {
     :enter(entry) => enter_in_both(tab, edit next, entry)
     :paste(sketch) => enter_in_both(tab, edit next, :backtest(Backtest.of(sketch.bands())))
     :refused_paste => paste(tab, "{backtest_a}\n99,99,1,1")
+    :switch => {
+      tab.click(if timeline.is_per_thousand { "A month" } else { "Per 1,000 applications" })
+      timeline.is_per_thousand = not timeline.is_per_thousand
+    }
     :reload => {
       tab.reload()
       timeline = Timeline { scenarios: [next] }
@@ -126,7 +134,12 @@ fn step_in_both(tab: BrowserTab, edit timeline: Timeline, step: Step) {
 fn expect_shown(tab: BrowserTab, timeline: Timeline) {
   model = timeline.current()
   model_desk = model.desk()
-  rows = outcome_rows(model_desk, model.cutoffs)
+  rows = if timeline.is_per_thousand {
+    rows_per_thousand(model_desk, model.cutoffs)
+  } else {
+    outcome_rows(model_desk, model.cutoffs)
+  }
+
   expect tab.texts(css("#outcomes tbody tr")) == rows.map(row => {
     "{row.decision} {row.scores} {row.honest} {row.fraud} {row.total} {row.cost}"
   })
@@ -138,7 +151,9 @@ fn expect_shown(tab: BrowserTab, timeline: Timeline) {
   expect tab.is_disabled("Redo") == (timeline.place == timeline.scenarios.size - 1)
 }
 
-test "the table and the advice follow any entries, undoing, redoing and reloading" (steps: Steps) {
+test "the table and the advice follow any entries, switching, undoing and reloading" (
+  steps: Steps,
+) {
   set_time_limit(120s)
   tab = open_tab("/")
   var timeline = Timeline {}
