@@ -8,10 +8,10 @@ table Basis | label: Str {
   thousand  | "Per 1,000 applications"
 }
 
-pub view OutcomeTable() {
-  // It's only a way of looking, so it's kept out of the scenario, its history and what's saved.
-  var basis = Basis.month
+// It's only a way of looking, so it's kept out of the scenario, its history and what's saved.
+var basis = Basis.month
 
+pub view OutcomeTable() {
   live columns = [
     column("decision", "Decision", sortable: false),
     column("scores", "Scores", sortable: false),
@@ -30,11 +30,7 @@ pub view OutcomeTable() {
   <section class="panel" id="outcomes">
     <header>
       <h2>"Where every application ends up"</h2>
-      <div class="segmented" role="group" aria-label="Show the outcomes for">
-        for choice in Basis.all {
-          <button aria-pressed={choice == @basis} on.click={@basis = choice}>{choice.label}</button>
-        }
-      </div>
+      <BasisSwitch/>
     </header>
     <data_table.Table table={@table} label="Outcomes" cards={false}/>
     <p class="hint">
@@ -52,4 +48,17 @@ pub view OutcomeTable() {
       </p>
     }
   </section>
+}
+
+view BasisSwitch() {
+  // Switching changes neither the scenario nor its history.
+  claim session.add_step never called and session.slide never called
+  claim session.start_drag never called and session.drop_drag never called
+  claim session.step_back never called and session.step_forward never called
+
+  <div class="segmented" role="group" aria-label="Show the outcomes for">
+    for choice in Basis.all {
+      <button aria-pressed={choice == @basis} on.click={@basis = choice}>{choice.label}</button>
+    }
+  </div>
 }

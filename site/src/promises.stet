@@ -1,12 +1,14 @@
-// The three rules of SPEC.md, and one for back-tests, each proved for every scenario that the page
-// can hold. `Scenario.desk`, `Desk.cheapest` and `outcome_rows` claim always to return, so none is
-// left out. The claims about the rate's controls are in assumptions.stet and app.stet.
+// The three rules of SPEC.md, and those for back-tests and the table per 1,000, each proved for
+// every scenario that the page can hold. `Scenario.desk`, `Desk.cheapest`, `outcome_rows` and
+// `rows_per_thousand` claim always to return, so none is left out. The claims about the rate's
+// controls are in assumptions.stet and app.stet.
 import ./backtest { Backtest, edges_are_nearest, total }
 import ./cheapest { Desk }
 import ./cutoffs { Cutoffs, Decision }
 import ./histogram { Histogram, has_shape }
-import ./outcome_rows { outcome_rows }
+import ./outcome_rows { costs_per_thousand, outcome_rows, people_per_thousand, rows_per_thousand }
 import ./population { cases_given, outcome_counts_each_score }
+import ./rounding { miss }
 import ./scenario { FraudRate, Group, Scenario }
 
 pub proof fn counts_total_the_applications(scenario: Scenario, cutoffs: Cutoffs) {
@@ -50,6 +52,47 @@ pub proof fn the_table_totals_the_applications(scenario: Scenario) {
 
   // The three decisions' ranges cover every score once.
   prove honest == people.honest.total() and fraud == people.fraud.total()
+}
+
+// Per 1,000, each figure in a decision's row is less than one from its exact value.
+pub proof fn rows_per_thousand_are_near(scenario: Scenario, decision: Decision) {
+  spec desk = scenario.desk()
+  spec applications = scenario.applications
+  spec outcome = desk.people.outcome(scenario.cutoffs)
+  spec month = outcome.counts(decision)
+  spec row = rows_per_thousand(desk, scenario.cutoffs)[Int(decision)]
+  spec honest = people_per_thousand(outcome, applications)[Int(decision)]
+  spec fraud = people_per_thousand(outcome, applications)[Int(decision) + 3]
+  spec cost = costs_per_thousand(outcome, desk.prices, applications)[Int(decision)]
+  claim row.decision == decision.label and row.shows(honest, fraud) and row.costs(cost)
+  claim miss(honest, month.honest, applications) < applications
+  claim miss(fraud, month.fraud, applications) < applications
+  claim miss(honest + fraud, month.total(), applications) < applications
+  claim miss(cost, outcome.cost_of(decision, desk.prices), applications) < applications
+}
+
+// Those rows add up to the last one, which is as near, and whose total is exactly 1,000.
+pub proof fn the_table_per_thousand_totals_a_thousand(scenario: Scenario) {
+  spec desk = scenario.desk()
+  spec applications = scenario.applications
+  spec outcome = desk.people.outcome(scenario.cutoffs)
+  spec rows = rows_per_thousand(desk, scenario.cutoffs)
+  spec people = people_per_thousand(outcome, applications)
+  spec costs = costs_per_thousand(outcome, desk.prices, applications)
+  spec honest = people[0] + people[1] + people[2]
+  spec fraud = people[3] + people[4] + people[5]
+  spec cost = costs[0] + costs[1] + costs[2]
+  claim rows.size == 4 and rows[3].decision == "All"
+  claim rows[3].shows(honest, fraud) and rows[3].costs(cost)
+  claim honest + fraud == 1000
+  claim miss(honest, desk.people.honest.total(), applications) < applications
+  claim miss(fraud, desk.people.fraud.total(), applications) < applications
+  claim miss(cost, outcome.cost(desk.prices), applications) < applications
+
+  // The exact total is 1,000, and no other whole number is less than one from that.
+  prove desk.people.everyone().total() == applications
+  prove miss(honest + fraud, applications, applications) < applications
+  prove ((honest + fraud - 1000) * applications).abs() < applications
 }
 
 // This one is in terms of the outcomes that the page shows, for the advice and for any rival.
