@@ -8,6 +8,9 @@ A page for a risk committee that has been told that a fraud score is highly accu
 
 It's written in Stet, whose pages are experimental, and it has no server.
 
+## A question for the owner
+Should the costs per 1,000 add up, or should each be its nearest dollar? They can't always do both: $333.33 and $333.33 come to $666.67. For now they add up, as the month's do, so that shows as $333, $334 and $667.
+
 ## The model
 - Scores are whole numbers from 0 to 99, and higher is more suspicious. Scores on another scale must be converted first. A score that equals a cutoff gets the stricter decision.
 - Each drawn curve is one or two bell-shaped humps. The counts are expected values in whole cases, and not a random sample.
@@ -27,7 +30,7 @@ A range of scores can mislead in two ways. Each is looked for in the smooth curv
 ## Per 1,000 applications
 - A figure's exact value is the month's, times 1,000, divided by the month's applications, however few those are. Each is shown in whole people or dollars, less than one from that value. So a 0 may hide a rare case, and may stand beside a cost.
 - The table still adds up, across and down, to 1,000 applications. Rounding each figure to its nearest would sometimes give 999 or 1,001, which SPEC.md rules out. So of the roundings that add up, it shows the one whose errors, totals included, come to the least. That's the nearest for every figure whenever those add up.
-- The costs add up to the All row in the same way. The ticket leaves that open, and it can put a cost on the further of its two whole dollars.
+- The costs add up to the All row in the same way.
 - Among equally close roundings, frauds and costs go up before the honest do, and a stricter decision's before a milder one's.
 - The switch changes only the table and its note. Everything else stays monthly, including the warning that the staff can't do the reviews. It's no step to undo, and the page opens and reloads on the month.
 
@@ -54,6 +57,9 @@ These hold for every scenario that the page can hold, with drawn curves or a bac
 | Rule | Where the proof stops |
 |-|-|
 | The Accept, Review and Decline rows each show the honest and fraudulent cases whose scores get that decision. They add up to the All row, which totals the applications. | At the text of the Honest, Fraud and Total cells. The Scores and Cost cells are only tested. |
+| Per 1,000, every count and cost is less than one from its exact value. The rows add up, across and down, and the All row totals exactly 1,000 (promises.stet). | At the text of the Honest, Fraud, Total and Cost cells. It takes the month's costs as given. |
+| No other rounding that adds up, with every figure less than one off, has errors that come to less (rounding.stet). | At the numbers, for the people and for the costs apart. Which of two equally close roundings is shown is only tested. |
+| The table's switch adds no step to the history, undoes or redoes none, and starts no slide or drag (outcome_table.stet). | It relies on Stet's experimental model of a page. That the rest of the page stays as it is, and that switching back or reloading gives the month's figures, is only tested. |
 | The recommended cutoffs fit the review capacity, and no pair of whole scores that fits costs less. Ties are broken in the order above (cheapest.stet). | At the cutoffs, their cost and their reviews, as numbers. |
 | Changing fraud's rarity changes neither shape. At any rate, each group's count below every cutoff is within half a case of the share that its curve gives. | It takes a drawn curve's weights, which are in billionths, as given. That they're a bell curve is only tested. A back-test's shares are exact. |
 | With a back-test, at any rate and volume, each group's count below every band's edge is less than one case from the back-test's share. If the group is as large as the back-test's, each band has its very count (promises.stet). | At the counts. |
@@ -67,13 +73,13 @@ These hold for every scenario that the page can hold, with drawn curves or a bac
 No proof says what a view draws, or that session.stet and the views hand these functions the scenario that's on the screen.
 
 ## What's only tested
-- **The page's words and figures.** Page tests compare the table, the advice and the flags with figures that were worked out separately, including during a drag and after a main or a second hump has moved. Another takes drawn entries, pastes, key presses, undoing, redoing and reloading, and checks the table and the advice against a plain list of scenarios. A third interrupts drags with keys, entries, Undo, Redo and a second finger, and checks the whole history.
+- **The page's words and figures.** Page tests compare the table, the advice and the flags with figures that were worked out separately, including during a drag and after a main or a second hump has moved. Another takes drawn entries, pastes, key presses, switching the table, undoing, redoing and reloading, and checks the table and the advice against a plain list of scenarios. A third interrupts drags with keys, entries, Undo, Redo and a second finger, and checks the whole history.
 - **Finding the flags.** They're compared with a slow model that tries every range, or for a back-test one that uses its own counts, and both thresholds are tried from each side.
 - **The curves.** A hump agrees with a table of the normal distribution. In drawn scenarios, of up to 10,000,000 applications, each count below a cutoff is within 0.505 of a case of what the formula for a bell curve gives.
-- **The layout,** in Chromium: that the thumbs are on the cutoff lines, that no flag mark cuts a word, and that the table fits a phone. Figures too long for a phone make the table scroll sideways.
+- **The layout,** in Chromium: that the thumbs are on the cutoff lines, that no flag mark cuts a word, that the score chart and the four figures open in sight at 1280 by 720, that the advice, the table and the back-test's box follow in that order, and that the table fits a phone. Figures too long for a phone make the table scroll sideways.
 - **The rest:** the accuracy, the charts, the bands that the advice names, reading a typed rate or cost, dragging, undo and saving.
 
 Some guards in the drawing and the sliders, such as that a slider's position is on its scale, are checked at run time. `stet check -v` lists them.
 
 ## Stet's parts
-The page uses the look, data_table, range_slider, shortcuts, toasts, icons and undo. It leaves out tooltips, since a committee at a projector needs the explanations in sight. The back-test's box is a plain textarea, since code_view's `CodeField` takes over the Tab key, which here should lead to the button. Its lines aren't read by data_table's clipboard_text, which knows only tabs. There's no part for charts, so they are SVG. The scenario is saved with plain `Storage`, since with a `storage.slot` the compiler refuses the claims about the rate's controls.
+The page uses the look, data_table, range_slider, shortcuts, toasts, icons and undo. It leaves out tooltips, since a committee at a projector needs the explanations in sight. The table's switch is the look's `segmented` buttons, and not tabs, since there's just one table. The back-test's box is a plain textarea, since code_view's `CodeField` takes over the Tab key, which here should lead to the button. Its lines aren't read by data_table's clipboard_text, which knows only tabs. There's no part for charts, so they are SVG. The scenario is saved with plain `Storage`, since with a `storage.slot` the compiler refuses the claims about the rate's controls.

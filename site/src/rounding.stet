@@ -70,7 +70,7 @@ fn distance(month: Grid, applications: Applications, way: Way) -> Int? {
   errors.sum(it => it.abs())
 }
 
-// So the search always finds something. The prover goes through the 64 cases.
+// The search always finds something. The step has the prover go through the 64 ways.
 proof fn some_grid_is_near(month: Grid, applications: Applications) {
   claim any grid: [Int; 6] { is_near(grid, month, applications) }
 
@@ -93,6 +93,7 @@ proof fn a_near_cell_is_down_or_up(shown: Int, month: Cell, applications: Applic
   claim 0 <= shown - month * 1000 / applications <= 1
 }
 
+// The search leaves out no rival.
 proof fn a_near_grid_is_tried(grid: [Int; 6], month: Grid, applications: Applications) {
   require is_near(grid, month, applications)
   claim any way: Way { rounded(month, applications, way) == grid }
