@@ -1,0 +1,33 @@
+# Reviews
+
+## 2027-01-09, at 550d3ca
+Two bugs, both in the controls. No figure was wrong for the scenario on the screen.
+
+### Bugs
+**1. When the cutoffs meet, the review cutoff's grip drags the decline cutoff.**
+- Input: open the page at 1280 by 720. Drag the yellow grip from 52 to 60, where the purple one is, and let go. Press the middle of the yellow grip again, and drag it back to 52.
+- Right answer: Accept 0–51, Review 52–59, Decline 60–99, at $717,675. README.md says that a drag changes only its own cutoff, and pushes the other no further than it must.
+- What it did: Accept 0–51, Review none, Decline 52–99, at $1,835,700. The decline cutoff moved, and pushed the review cutoff along.
+- It also happens with the cutoffs one score apart, or two on a phone 390 px wide, and after taking advice that has no reviews. The grip's left edge works, as does the slider below the chart.
+
+**2. A slide whose touch is cancelled stays on the screen, but isn't saved and Undo stays off.**
+- Input: open the page on a touch screen. Slide "How common fraud is" from 1 in 100 to 1 in 10, and have the system cancel the touch before the finger lifts (sent here as Chromium's `touchCancel`). Wait, and reload.
+- Right answer: either the slide is dropped at once, as a cancelled drag on the chart is, or it counts. README.md says that a whole slide is one step to undo, and that a reload keeps the scenario.
+- What it did: it went on showing 1 in 10 and $3,276,925, with Undo disabled and no "Not saved" warning. The reload gave 1 in 100 and $717,675.
+- The cutoffs' slider and a second hump's are left unsaved in the same way.
+
+### For the owner to decide
+Each of these was seen. README.md allows it or names the gap, but it could hurt a user.
+- **With few frauds, the advice fits their rounding, and the page doesn't say so.** At 0.01% and 4,999 applications there are 0 frauds, so it advises accepting everyone, for "$0 a month". At 5,000 it advises reviewing 66–99. Per 1,000, this passes into a comparison of products: the opening score's advice costs $0 at 77 applications, and $4,672 at 100,000. Those first cutoffs cost $12,905 at 100,000. Should the page warn?
+- **A small month can hide a back-test's flag.** Paste `0,19,1000,100`, `20,49,8000,20` and `50,99,800,680`. "Runs backwards: 0–49" rests on 120 of its own frauds, but vanishes at 300 applications. Should the back-test's own counts be enough?
+- **Per 1,000, moving a cutoff can change the All row's frauds.** Set 0.06%, and decline nobody. All has 1 fraud when reviews start at 52, and 0 when they start at 53. The month has 60 in both. Should the All row always be its nearest?
+- **A heading is never read.** Under `From,To,Fraud,Honest`, the lines `0,49,20,9000` and `50,99,180,800` are taken with the groups swapped, as "9.1% accurate" and "98% fraud". Should that be refused?
+- **Undo can wipe unsent text from the back-test's box.** Paste a back-test, type another without using it, press "Back to drawn curves", and then Undo. The first replaces the typed one, and Ctrl+Z in the box doesn't bring it back. Also, a reload after "Back to drawn curves" loses the back-test itself. Should either be kept?
+- **Two dents under one straight string are one flag.** At 50%, paste `0,24,100,30`, `25,49,100,10`, `50,74,100,30` and `75,99,100,10`. It flags 0–99 and calls 25–99 safer than 0–24, though 50–74 is just as risky. It takes an exact tie. Should they be two flags?
+
+### What was tried
+All of it was on the built page, in Chromium.
+- About 1,100 random scenarios, up to every limit and half with a pasted back-test, against a separate model in exact fractions: both tables, the four figures, the advice, the staffing, the accuracy and the flags. Only the extent of a backwards range differed: six times with back-tests of tiny counts, which tie as above, and once by one score in a far tail.
+- About 1,700 random drags, slides, entries, pastes, undos, redos and reloads, checking the figures and the history after each.
+- Odd numbers in the fields, in three browser languages. Pastes with a byte-order mark, quotes, a totals line, an empty cell and 20,000 lines. Replacing a back-test and getting it back. Both cutoffs at each end, touch, and windows from 360 to 1920 px wide.
+- The largest scenario, with 100 bands and per 1,000, took about 35 ms for each step of a slider.
