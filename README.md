@@ -52,25 +52,31 @@ Each line is a band: lowest score, highest score, honest count, fraud count.
 - The box offers the back-test in use, in order and with commas. It keeps its text when you go back to drawn curves.
 
 ## What's proved
-These hold for every scenario that the page can hold, with drawn curves or a back-test. Working out the counts, the table's rows and the cheapest cutoffs is proved always to finish with an answer. SPEC.md's three rules come first, and are in site/src/promises.stet.
+These hold for every scenario that the page can hold, with drawn curves or a back-test. Working out the counts, the table's rows and the cheapest cutoffs always finishes with an answer.
 
-| Rule | Where the proof stops |
+Three gaps are shared by the rules below:
+- **The screen isn't proved.** No proof says what's drawn, which control a press lands on, or that the figures are worked out from the scenario that you see. REVIEWS.md has two bugs of this kind.
+- **A drawn curve is taken as given.** The proofs start from its share at each score, in billionths. That those make a bell curve is only tested. A back-test's shares are exact.
+- **Pages are experimental.** The rules about the rate's controls, the back-test's box and the table's switch rely on Stet's model of a page.
+
+SPEC.md's three rules come first. The files are in site/src.
+
+| Proved | Only tested |
 |-|-|
-| The Accept, Review and Decline rows each show the honest and fraudulent cases whose scores get that decision. They add up to the All row, which totals the applications. | At the text of the Honest, Fraud and Total cells. The Scores and Cost cells are only tested. |
-| Per 1,000, every count and cost is less than one from its exact value. The rows add up, across and down, and the All row totals exactly 1,000 (promises.stet). | At the text of the Honest, Fraud, Total and Cost cells. It takes the month's costs as given. |
-| No other rounding that adds up, with every figure less than one off, has errors that come to less (rounding.stet). | At the numbers, for the people and for the costs apart. Which of two equally close roundings is shown is only tested. |
-| The table's switch adds no step to the history, undoes or redoes none, and starts no slide or drag (outcome_table.stet). | It relies on Stet's experimental model of a page. That the rest of the page stays as it is, and that switching back or reloading gives the month's figures, is only tested. |
-| The recommended cutoffs fit the review capacity, and no pair of whole scores that fits costs less. Ties are broken in the order above (cheapest.stet). | At the cutoffs, their cost and their reviews, as numbers. |
-| Changing fraud's rarity changes neither shape. At any rate, each group's count below every cutoff is within half a case of the share that its curve gives. | It takes a drawn curve's weights, which are in billionths, as given. That they're a bell curve is only tested. A back-test's shares are exact. |
-| With a back-test, at any rate and volume, each group's count below every band's edge is less than one case from the back-test's share. If the group is as large as the back-test's, each band has its very count (promises.stet). | At the counts. |
-| A paste that's taken is taken whole: each line with a digit is one of its bands, they cover each score once, and neither group is empty (backtest_text.stet, backtest.stet). Entering it changes nothing else, and no entry changes the humps behind it (entry.stet). The box's form enters nothing but a back-test (backtest_box.stet). | Reading a line's four numbers, that good text is taken at all, what a refusal names, and that it enters nothing, are only tested. |
-| A back-test's rate is the nearest 0.01%, halves up, and can be used just when that's from 0.01% to 50% (backtest.stet). | At the number. The rate that's shown, and the button, are only tested. |
-| The rate's slider and field enter nothing but a rate (assumptions.stet). Entering a rate changes nothing else, and no other entry changes the rate (entry.stet). No step that's added to the history changes both the rate and anything else (app.stet). | It relies on Stet's experimental model of a page. That Undo and Redo go back and forth over just those steps, and that the rate is the one you typed or slid to, is only tested. |
-| The comparison with your cutoffs is true. The reviewers named in "Staff is the limit" are the fewest who save that much, and no staff saves more. If it says that more would save nothing, that's so (savings.stet). | At which sentence is chosen, and its numbers. |
-| Whatever is flagged is true of the counts, no flag splits a band, and looking for flags can't panic (misleading.stet). | At the counts, and it takes the curves' weights as given. That every misleading range gets a flag, and the percentages and back-test frauds in its words, are only tested. |
-| A drag on the chart, or an arrow key on a peak, changes nothing but its own hump or cutoff. A cutoff pushes the other no further than it must (handles.stet). | Where the hump or the cutoff ends up, and that it moves at all, is only tested. |
-
-No proof says what a view draws, or that session.stet and the views hand these functions the scenario that's on the screen.
+| The month's Accept, Review and Decline rows each show the honest and fraudulent cases whose scores get that decision. They add up to the All row, which totals the applications (promises.stet). | The Scores and Cost cells. |
+| The recommended cutoffs fit the review capacity, and no pair of whole scores that fits costs less, counting the month's whole cases. Ties are broken in the order above (promises.stet, cheapest.stet). | The advice's words, and its marks on the chart. |
+| Changing fraud's rarity changes neither shape. At any rate, each group's count below every cutoff is within half a case of the share that its curve gives (promises.stet). | That the curves on the chart stay still. |
+| The rate's slider and field change nothing but the rate. No step in the history changes both the rate and something else (assumptions.stet, entry.stet, app.stet). | That the rate is the one you typed or slid to, and that Undo and Redo retrace those steps. |
+| Per 1,000, every count and cost is less than one from its exact value. The table adds up, across and down, to exactly 1,000 applications (promises.stet). | The Scores cells, and that the month's costs, which these start from, are right. |
+| Of all the roundings that add up and keep every figure less than one off, the table per 1,000 has the least total error. People and costs are rounded separately (rounding.stet). | Which of two equally close roundings is shown. |
+| The table's switch adds no step to the history, and undoes or redoes none (outcome_table.stet). | That the rest of the page stays as it is, and that switching back or reloading gives the month's figures. |
+| With a back-test, at any rate and volume, each group's count below every band's edge is less than one case from the back-test's share. If the group is as large as the back-test's, each band gets its own count back (promises.stet). | That the chart draws those bands. |
+| An accepted paste is taken whole: every line with a digit is one of its bands. The bands cover each score once, and neither group is empty (backtest_text.stet, backtest.stet). | Reading a line's four numbers. That good text is accepted, and that bad text is refused with the right reason and changes nothing. |
+| A paste changes nothing in the scenario but the back-test. While one is in use, no control changes the humps behind it (backtest_box.stet, entry.stet). | That a reload keeps both. |
+| A back-test's own rate is rounded to the nearest 0.01%, halves up. It can be used exactly when that's from 0.01% to 50% (backtest.stet). | The rate that's shown, and the "Use its rate" button. |
+| The advice's comparison with your cutoffs is true. The reviewers named in "Staff is the limit" are the fewest who save that much, and no staff saves more. If it says that more would save nothing, that's so (savings.stet). | Putting those answers into words. |
+| In a "Mostly honest" range, fraud's curve is the taller throughout, and most of the range's cases are honest. In a "Runs backwards" range, the lower part has a greater share of fraud than the upper part. No flag splits a band, and looking for flags can't panic (misleading.stet). | That every misleading range is flagged, where it begins and ends, and that slight ones are left out. The percentages and back-test frauds in a flag's words. |
+| Once a drag on the chart has hold of a hump or a cutoff, it changes only that one, except that a cutoff pushes the other as far as it must. An arrow key on a peak changes only that hump (handles.stet). | That it moves at all, and where it ends up. That a press takes hold of the right one, which isn't always so when the cutoffs are close together (REVIEWS.md, bug 1). |
 
 ## What's only tested
 - **The page's words and figures.** Page tests compare the table, the advice and the flags with figures that were worked out separately, including during a drag and after a main or a second hump has moved. Another takes drawn entries, pastes, key presses, switching the table, undoing, redoing and reloading, and checks the table and the advice against a plain list of scenarios. A third interrupts drags with keys, entries, Undo, Redo and a second finger, and checks the whole history.
