@@ -1,5 +1,5 @@
 import test_tabs { BrowserTab, css, open_tab }
-import ./helpers { backtest_a, fill_in, table_rows }
+import ./helpers { backtest_a, fill_in, opening_zones, table_rows, zones }
 
 with test_tabs
 
@@ -18,10 +18,6 @@ fn grab(tab: BrowserTab, x: F64, y: F64) {
   point(tab, x, y)
   tab.pointer_down()
 }
-
-fn zones(tab: BrowserTab) -> Text { tab.texts(css(".zone-label")).join(", ") }
-
-const opening_zones = "Accept 0–51, Review 52–59, Decline 60–99"
 
 test "a dragged cutoff pushes the other, and the whole drag is one step to undo" {
   tab = open_tab("/")

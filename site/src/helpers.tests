@@ -73,3 +73,9 @@ pub fn paste(tab: BrowserTab, text: Str) {
 pub fn table_rows(tab: BrowserTab) -> List<Text> {
   tab.texts(css("#outcomes td")).chunks(6).map(row => row.join(" "))
 }
+
+pub fn zones(tab: BrowserTab) -> Text { tab.texts(css(".zone-label")).join(", ") }
+
+pub const opening_zones = "Accept 0–51, Review 52–59, Decline 60–99"
+
+pub fn cost(tab: BrowserTab) -> Text { tab.texts(css("#cost .amount")).join(" ") }
