@@ -1,6 +1,9 @@
 // Which handle a press takes hold of.
+import json
+import random
 import test_tabs { BrowserTab, css, open_blank_tab }
-import ./helpers { cost, opening_zones, zones }
+import ./helpers { cost, opening_zones, saved, zones }
+import ./stories
 
 with test_tabs
 
@@ -14,24 +17,35 @@ fn open_window(pointer: Pointer, width: Int) -> BrowserTab {
   tab
 }
 
-// Drags the middle of something sideways by some scores, and lets go.
-fn drag(tab: BrowserTab, pointer: Pointer, selector: Str, scores: Int) {
-  (plot, box) = (tab.bounding_box(css("#plot")), tab.bounding_box(css(selector)))
-  (x, y) = (box.x + box.width / 2.0 - plot.x, box.y + box.height / 2.0 - plot.y)
-  end = x + plot.width * F64(scores) / 100.0
+// In pixels, from the top left corner of the chart's panel.
+data Point { x: F64, y: F64 }
+
+fn middle(tab: BrowserTab, target: Str) -> Point {
+  (panel, box) = (tab.bounding_box(css("#scores")), tab.bounding_box(target))
+  Point { x: box.x + box.width / 2.0 - panel.x, y: box.y + box.height / 2.0 - panel.y }
+}
+
+// Presses a point, drags it sideways by some scores, and lets go.
+fn drag_from(tab: BrowserTab, pointer: Pointer, start: Point, scores: Int) {
+  Point { x, y } = start
+  end = x + tab.bounding_box(css("#plot")).width * F64(scores) / 100.0
   match pointer {
     :mouse => {
-      tab.point_at(css("#plot"), x, y)
+      tab.point_at(css("#scores"), x, y)
       tab.pointer_down()
-      tab.point_at(css("#plot"), end, y)
+      tab.point_at(css("#scores"), end, y)
       tab.pointer_up()
     }
     :finger => {
-      tab.finger_down(css("#plot"), x, y)
-      tab.finger_move(css("#plot"), end, y)
+      tab.finger_down(css("#scores"), x, y)
+      tab.finger_move(css("#scores"), end, y)
       tab.finger_up()
     }
   }
+}
+
+fn drag(tab: BrowserTab, pointer: Pointer, selector: Str, scores: Int) {
+  drag_from(tab, pointer, middle(tab, css(selector)), scores)
 }
 
 test "the review grip comes back from beside the decline cutoff" {
@@ -76,4 +90,98 @@ test "a ring that covers part of a grip takes its peak" {
   expect tab.attribute("Fraud main peak", "aria-valuenow") == "70"
   expect zones(tab) == "Accept 0–51, Review 52–63, Decline 64–99" and cost(tab) == "$332,850"
   expect tab.texts(css(".lead"))[0] == "The score is “99.2% accurate”"
+}
+
+// Both cutoffs and up to four peaks, all within a few scores of one place. The tallest peak is
+// level with the decline grip, and a slight second hump's is over the slider.
+fn crowd(edit dice: random.Rng, place: Int) -> Scenario {
+  var scenario = stories.opening
+  for group in Group.all {
+    edit shape = scenario.shape(group)
+    shape.main = Hump { center: min(near(edit dice, place), 99), spread: dice.between(85, 115) }
+    shape.second.center = min(near(edit dice, place), 99)
+    shape.second_percent = [0, 0, 1, 30][dice.below(4)]
+  }
+
+  scenario.cutoffs =
+    scenario.cutoffs.reviewing_from(near(edit dice, place)).declining_from(near(edit dice, place))
+  scenario
+}
+
+fn near(edit dice: random.Rng, place: Int) -> Int { (place + dice.between(-4, 4)).clamp(0, 100) }
+
+// A ring or a grip, as curves.css draws it. Its ends are half circles.
+data Knob { handle: Handle, middle: Point, width: F64, height: F64 }
+
+// How many pixels outside it a point is, which is negative inside.
+fn Knob.distance(self, point: Point) -> F64 {
+  across = max((point.x - @middle.x).abs() - (@width - @height) / 2.0, 0.0)
+  down = point.y - @middle.y
+  (across * across + down * down).sqrt() - @height / 2.0
+}
+
+// From back to front: the grips, and then the rings.
+fn knobs(tab: BrowserTab, scenario: Scenario) -> List<Knob> {
+  var all = List<Knob>()
+  for (handle, name) in [(Handle.review_line, "review"), (Handle.decline_line, "decline")] {
+    grip = middle(tab, css(".{name} .grip"))
+    all.push(Knob { handle, middle: grip, width: 30.0, height: 22.0 })
+  }
+
+  for group in Group.all {
+    for part in scenario.shape(group).parts() {
+      ring = middle(tab, "{group.label} {part.name} peak")
+      all.push(Knob { handle: :peak(group, part), middle: ring, width: 18.0, height: 18.0 })
+    }
+  }
+
+  all
+}
+
+// Drags from a point, and expects just that handle to move, but for a cutoff that's in its way.
+fn expect_taken(tab: BrowserTab, pointer: Pointer, point: Point, taken: Handle, all: [Knob]) {
+  before = saved(tab)
+  scores = if taken.spot(before).x < 50.0 { 8 } else { -8 }
+  drag_from(tab, pointer, point, scores)
+  after = saved(tab)
+  goal = taken.spot(before).x + F64(scores)
+  for knob in all {
+    was = knob.handle.spot(before).x
+    expect knob.handle.spot(after).x == match (taken, knob.handle) {
+      (:review_line, :decline_line) => max(was, goal)
+      (:decline_line, :review_line) => min(was, goal)
+      else => if knob.handle == taken { goal } else { was }
+    }
+  }
+
+  tab.press("ctrl+z")
+}
+
+// Generated parameters would take hundreds of runs in Chromium, so the crowds come from seeds.
+test "a press takes the grip or the ring that shows under it, however crowded they are" {
+  set_time_limit(10m)
+  (pointer, width) = (each(Pointer.all), each(320, 390, 1280, 1920))
+  var dice = random.stream(width, Int(pointer))
+  tab = open_window(pointer, width)
+  var presses = 0
+  for place in [1, 30, 64, 98] {
+    scenario = crowd(edit dice, place)
+    tab.store(:session, "scenario", json.encode(scenario))
+    tab.reload()
+    drawn = knobs(tab, scenario)
+    for aimed in drawn + drawn {
+      point = Point {
+        x: aimed.middle.x + aimed.width * (dice.float() - 0.5),
+        y: aimed.middle.y + aimed.height * (dice.float() - 0.5),
+      }
+
+      // The pixels along an edge show some of each side.
+      seen = drawn.last_where(knob => knob.distance(point) < 1.0) else continue
+      if seen.distance(point) > -1.0 { continue }
+      expect_taken(tab, pointer, point, seen.handle, drawn)
+      presses += 1
+    }
+  }
+
+  expect presses >= 15
 }

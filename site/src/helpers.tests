@@ -1,8 +1,10 @@
+import json
 import test_tabs { BrowserTab, css }
 import ./backtest { Backtest, Band, Cases }
 import ./cutoffs { Span }
 import ./histogram { Amount, Histogram, Score, score_count }
 import ./population { Population, Prices }
+import ./scenario { Scenario }
 
 // A histogram that is empty but for the given scores.
 pub fn histogram_with(amounts: [(Score, Amount)]) -> Histogram {
@@ -79,3 +81,8 @@ pub fn zones(tab: BrowserTab) -> Text { tab.texts(css(".zone-label")).join(", ")
 pub const opening_zones = "Accept 0–51, Review 52–59, Decline 60–99"
 
 pub fn cost(tab: BrowserTab) -> Text { tab.texts(css("#cost .amount")).join(" ") }
+
+// The scenario that a reload would give.
+pub fn saved(tab: BrowserTab) -> Scenario {
+  json.decode<Scenario>(tab.stored(:session, "scenario") else panic("it's saved as it opens"))
+}
