@@ -14,6 +14,7 @@ Should the costs per 1,000 add up, or should each be its nearest dollar? They ca
 ## The model
 - Scores are whole numbers from 0 to 99, and higher is more suspicious. Scores on another scale must be converted first. A score that equals a cutoff gets the stricter decision.
 - Each drawn curve is one or two bell-shaped humps. The counts are expected values in whole cases, and not a random sample.
+- A press takes the grip or the peak's ring that shows under it, by mouse or by finger, and a ring is drawn over a grip. Anywhere else it takes a peak or a cutoff's line that's near, or else the curve that it's on.
 - A sideways drag keeps a curve's height, so that the peak stays under the pointer. Near either end of the scale that widens the curve. The arrow keys keep the spread.
 - A review always finds the truth. So a fraud that's reviewed or declined is a catch, and an honest applicant who is reviewed or declined is a false alarm.
 - The cost is that of the accepted frauds, the declined honest customers and the reviews. Idle reviewers cost nothing. Prices are whole dollars, and may be typed as "$3,000".
@@ -55,7 +56,7 @@ Each line is a band: lowest score, highest score, honest count, fraud count.
 These hold for every scenario that the page can hold, with drawn curves or a back-test. Working out the counts, the table's rows and the cheapest cutoffs always finishes with an answer.
 
 Three gaps are shared by the rules below:
-- **The screen isn't proved.** No proof says what's drawn, which control a press lands on, or that the figures are worked out from the scenario that you see. REVIEWS.md has two bugs of this kind.
+- **The screen isn't proved.** No proof says what's drawn, which control a press lands on, or that the figures are worked out from the scenario that you see.
 - **A drawn curve is taken as given.** The proofs start from its share at each score, in billionths. That those make a bell curve is only tested. A back-test's shares are exact.
 - **Pages are experimental.** The rules about the rate's controls, the back-test's box and the table's switch rely on Stet's model of a page.
 
@@ -76,10 +77,11 @@ SPEC.md's three rules come first. The files are in site/src.
 | A back-test's own rate is rounded to the nearest 0.01%, halves up. It can be used exactly when that's from 0.01% to 50% (backtest.stet). | The rate that's shown, and the "Use its rate" button. |
 | The advice's comparison with your cutoffs is true. The reviewers named in "Staff is the limit" are the fewest who save that much, and no staff saves more. If it says that more would save nothing, that's so (savings.stet). | Putting those answers into words. |
 | In a "Mostly honest" range, fraud's curve is the taller throughout, and most of the range's cases are honest. In a "Runs backwards" range, the lower part has a greater share of fraud than the upper part. No flag splits a band, and looking for flags can't panic (misleading.stet). | That every misleading range is flagged, where it begins and ends, and that slight ones are left out. The percentages and back-test frauds in a flag's words. |
-| Once a drag on the chart has hold of a hump or a cutoff, it changes only that one, except that a cutoff pushes the other as far as it must. An arrow key on a peak changes only that hump (handles.stet). | That it moves at all, and where it ends up. That a press takes hold of the right one, which isn't always so when the cutoffs are close together (REVIEWS.md, bug 1). |
+| Once a drag on the chart has hold of a hump or a cutoff, it changes only that one, except that a cutoff pushes the other as far as it must. An arrow key on a peak changes only that hump (handles.stet). | That it moves at all, and where it ends up. That a press takes hold of the right one. |
 
 ## What's only tested
 - **The page's words and figures.** Page tests compare the table, the advice and the flags with figures that were worked out separately, including during a drag and after a main or a second hump has moved. Another takes drawn entries, pastes, key presses, switching the table, undoing, redoing and reloading, and checks the table and the advice against a plain list of scenarios. A third interrupts drags with keys, entries, Undo, Redo and a second finger, and checks the whole history.
+- **What a press takes,** in Chromium: the grip or ring that's in front, with both cutoffs and up to four peaks crowded together, by mouse and by an emulated finger, in windows from 320 to 1920 px wide.
 - **Finding the flags.** They're compared with a slow model that tries every range, or for a back-test one that uses its own counts, and both thresholds are tried from each side.
 - **The curves.** A hump agrees with a table of the normal distribution. In drawn scenarios, of up to 10,000,000 applications, each count below a cutoff is within 0.505 of a case of what the formula for a bell curve gives.
 - **The layout,** in Chromium: that the thumbs are on the cutoff lines, that no flag mark cuts a word, that the score chart and the four figures open in sight at 1280 by 720, that the advice, the table and the back-test's box follow in that order, and that the table fits a phone. Figures too long for a phone make the table scroll sideways.

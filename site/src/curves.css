@@ -8,8 +8,12 @@ path { vector-effect: non-scaling-stroke; stroke-linejoin: round }
 .part { fill: transparent; cursor: move; stroke: var(--tone); stroke-dasharray: 2 4 }
 .true-size { fill: var(--tone); pointer-events: none }
 
+/* A cutoff or a peak is a clear box, which makes it easier to hit. Those boxes lie under every grip,
+   and the grips under every ring, so a press takes what shows. A `translate` or a `z-index` on a box
+   would carry its grip or ring into the box's own layer, so they're placed by margins. */
+
 /* Each cutoff is grabbed mostly from its outer side, so both can be reached when they meet. */
-.cutoff { position: absolute; inset-block: 0; width: 18px; cursor: ew-resize; touch-action: none; translate: calc(-1 * var(--line)) }
+.cutoff { position: absolute; inset-block: 0; width: 18px; cursor: ew-resize; touch-action: none; margin-left: calc(-1 * var(--line)) }
 .cutoff.review { --line: 13px; --grip: 2px }
 .cutoff.decline { --line: 5px; --grip: 26px }
 .cutoff::before { content: ""; position: absolute; inset-block: 0; left: calc(var(--line) - 1px); border-left: 2px solid var(--tone) }
@@ -29,7 +33,7 @@ path { vector-effect: non-scaling-stroke; stroke-linejoin: round }
   font-size: 0.72rem; font-weight: 600; line-height: 1rem; color: var(--tone-text);
 }
 
-.peak { position: absolute; z-index: 2; width: 32px; height: 32px; translate: -50% 50%; border-radius: 50%; cursor: move; touch-action: none }
-.peak::before { content: ""; position: absolute; inset: 7px; border: 3px solid var(--tone); border-radius: 50%; background: var(--sheet) }
-.peak:hover::before, .cutoff:hover .grip { box-shadow: 0 0 0 5px color-mix(in srgb, var(--tone) 25%, transparent) }
-.peak span { position: absolute; bottom: 26px; left: 50%; translate: -50%; font-size: 0.8rem; font-weight: 600; white-space: nowrap; color: var(--tone-text); pointer-events: none }
+.peak { position: absolute; width: 32px; height: 32px; margin: 0 0 -16px -16px; border-radius: 50%; cursor: move; touch-action: none }
+.ring { position: absolute; z-index: 2; inset: 7px; border: 3px solid var(--tone); border-radius: 50%; background: var(--sheet) }
+.peak:hover .ring, .cutoff:hover .grip { box-shadow: 0 0 0 5px color-mix(in srgb, var(--tone) 25%, transparent) }
+.peak span { position: absolute; z-index: 2; bottom: 26px; left: 50%; translate: -50%; font-size: 0.8rem; font-weight: 600; white-space: nowrap; color: var(--tone-text); pointer-events: none }

@@ -1,5 +1,6 @@
 // The drawing in the score chart, whose curves and cutoffs can be dragged.
 import icons { Icon }
+import page
 import ./cutoffs { Decision }
 import ./handles { Drag, Handle, Spot }
 import ./histogram { score_count }
@@ -41,8 +42,37 @@ fn spot_under(event: PointerEvent) -> Spot {
   Spot { x: 100.0 * event.x / event.width, height: @top * (1.0 - event.y / event.height) }
 }
 
+// The grips and the rings, as they're drawn from back to front.
+const knobs: List<Handle> = [
+  :review_line,
+  :decline_line,
+  :peak(:honest, :main),
+  :peak(:honest, :second),
+  :peak(:fraud, :main),
+  :peak(:fraud, :second),
+]
+
+fn knob_id(handle: Handle) -> HtmlName {
+  match handle {
+    :review_line => "grip-review"
+    :decline_line => "grip-decline"
+    :peak(group, part) => "ring-{group.name}-{part.name}"
+  }
+}
+
+// A knob's ends are half circles.
+fn is_on_knob(event: PointerEvent, handle: Handle) -> Bool {
+  box = page.rect("#{knob_id(handle)}") else return false
+  radius = box.height / 2.0
+  x = max((event.client_x - (box.x + box.width / 2.0)).abs() - (box.width / 2.0 - radius), 0.0)
+  y = event.client_y - (box.y + radius)
+  x * x + y * y <= radius * radius
+}
+
+// A browser may send a touch to a neighbor of what's under it, so the knobs are measured first.
 fn start_drag(event: PointerEvent) {
-  handle = @pressed.take() else return
+  nearby = @pressed.take()
+  handle = knobs.last_where(knob => is_on_knob(event, knob)) else nearby else return
   if event.button != 0 { return }
   (pointer, before) = (spot_under(event), session.scenario)
   session.start_drag(Drag {
@@ -142,7 +172,7 @@ view CutoffLine(handle: Handle, decision: Decision) {
     on.pointerdown={@pressed = handle}
     on.pointermove={}
   >
-    <span class="grip"><Icon name={icons.chevrons_left_right}/></span>
+    <span class="grip" id={knob_id(handle)}><Icon name={icons.chevrons_left_right}/></span>
   </div>
 }
 
@@ -171,6 +201,7 @@ view Peak(group: Group, part: Part) {
     on.pointermove={}
     on.keydown={nudge(event)}
   >
+    <div class="ring" id={knob_id(:peak(group, part))}></div>
     if part == :main { <span>{group.label}</span> }
   </div>
 }
