@@ -1,5 +1,5 @@
-import test_tabs { BrowserTab, css, open_tab }
-import ./helpers { backtest_a, fill_in, paste }
+import test_tabs { css, open_tab }
+import ./helpers { backtest_a, fill_in, paste, thumb_center }
 
 with test_tabs
 
@@ -73,15 +73,6 @@ test "an advised cutoff of 100 is marked none, and stays inside the panel" {
   fill_in(tab, "A missed fraud", "0")
   expect tab.texts(css(".advised")) == ["none", "none"]
   expect tab.name_of(css(".advised.review")) == "Recommended: review none"
-}
-
-// A browser runs the center of a 16 pixel thumb from 8 pixels inside one end to 8 inside the other.
-fn thumb_center(tab: BrowserTab, label: Str) -> F64 {
-  [some(low), some(high)] = ["min", "max"].map(name => tab.attribute(label, name)?.to_float())
-    else panic("a slider has two ends")
-  value = tab.value(label).to_float() else panic("it's a number")
-  box = tab.bounding_box(label)
-  box.x + 8.0 + if high == low { 0.0 } else { (box.width - 16.0) * (value - low) / (high - low) }
 }
 
 test "each thumb is centered on its cutoff line" {

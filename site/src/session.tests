@@ -4,7 +4,7 @@ import ./backtest { Backtest }
 import ./backtest_text
 import ./cutoffs { Decision }
 import ./entry { Entry }
-import ./helpers { Sketch, backtest_a, fill_in, paste }
+import ./helpers { Sketch, backtest_a, cost, fill_in, opening_zones, paste, thumb_center, zones }
 import ./outcome_rows { outcome_rows, rows_per_thousand }
 import ./wording
 
@@ -250,4 +250,65 @@ test "a whole slide is one step to undo, on any slider" {
   expect passed.size == 4
   tab.click("Undo")
   expect_shown(tab, Timeline { scenarios: [stories.opening, stories.opening] })
+}
+
+// Each thumb, with the pixels that a finger slides it by.
+table Slid     | label: Str              | pixels: F64 {
+  rate         | "How common fraud is"   | 60.0
+  review_from  | "Review from"           | -60.0
+  decline_from | "Decline from"          | 60.0
+  honest_hump  | "Unusual honest people" | 60.0
+  fraud_hump   | "Fraud in disguise"     | 60.0
+}
+
+fn touch_screen() -> BrowserTab {
+  tab = test_tabs.open_blank_tab()
+  tab.add_touch_screen()
+  tab.resize(1280, 720)
+  tab.visit("/")
+  tab
+}
+
+fn thumbs(tab: BrowserTab) -> List<Text> { Slid.all.map(slid => tab.value(slid.label)) }
+
+// Slides a thumb, and leaves the finger on it.
+fn slide_by_finger(tab: BrowserTab, slid: Slid) {
+  (before, box) = (tab.value(slid.label), tab.bounding_box(slid.label))
+  (x, y) = (thumb_center(tab, slid.label), box.y + box.height / 2.0)
+  tab.finger_down(css(".page"), x, y)
+  tab.finger_move(css(".page"), x + slid.pixels, y)
+  expect tab.value(slid.label) != before
+}
+
+test "a cancelled slide is dropped, and the same slide counts once the finger lifts" {
+  tab = touch_screen()
+  slide_by_finger(tab, :rate)
+  expect tab.texts(css("#odds")) == ["1 in 10"]
+  tab.cancel_touch()
+  expect tab.texts(css("#odds")) == ["1 in 100"] and tab.value("How common fraud is") == "11"
+  expect cost(tab) == "$717,675" and tab.is_disabled("Undo")
+
+  slide_by_finger(tab, :rate)
+  tab.finger_up()
+  expect tab.texts(css("#odds")) == ["1 in 10"] and cost(tab) == "$3,276,925"
+  tab.click("Undo")
+  expect cost(tab) == "$717,675" and tab.is_disabled("Undo")
+  tab.click("Redo")
+  tab.reload()
+  expect tab.texts(css("#odds")) == ["1 in 10"] and cost(tab) == "$3,276,925"
+}
+
+test "a cancelled slide on any slider leaves a typed rate as it was" {
+  tab = touch_screen()
+  fill_in(tab, "Fraud rate, %", "1.3")
+  for slid in Slid.all {
+    slide_by_finger(tab, slid)
+    tab.cancel_touch()
+    expect tab.value("Fraud rate, %") == "1.3" and zones(tab) == opening_zones
+    expect thumbs(tab) == ["12", "52", "60", "0", "0"]
+    expect tab.texts(css(".hump b")) == ["0%", "0%"]
+  }
+
+  tab.click("Undo")
+  expect tab.value("Fraud rate, %") == "1" and tab.is_disabled("Undo")
 }
