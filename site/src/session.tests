@@ -4,9 +4,13 @@ import ./backtest { Backtest }
 import ./backtest_text
 import ./cutoffs { Decision }
 import ./entry { Entry }
-import ./helpers { Sketch, backtest_a, cost, fill_in, opening_zones, paste, thumb_center, zones }
+import ./helpers {
+  Sketch, backtest_a, cost, fill_in, opening_zones, paste, saved, thumb_center, zones,
+}
 import ./outcome_rows { outcome_rows, rows_per_thousand }
 import ./wording
+import ./rarity
+import ./shape
 
 with test_tabs
 
@@ -271,24 +275,32 @@ fn touch_screen() -> BrowserTab {
 
 fn thumbs(tab: BrowserTab) -> List<Text> { Slid.all.map(slid => tab.value(slid.label)) }
 
-// Slides a thumb, and leaves the finger on it.
-fn slide_by_finger(tab: BrowserTab, slid: Slid) {
+// Slides a thumb and leaves the finger on it. Returns what the thumb then shows.
+fn slide_by_finger(tab: BrowserTab, slid: Slid, finger: Int = 1) -> Entry {
   (before, box) = (tab.value(slid.label), tab.bounding_box(slid.label))
   (x, y) = (thumb_center(tab, slid.label), box.y + box.height / 2.0)
-  tab.finger_down(css(".page"), x, y)
-  tab.finger_move(css(".page"), x + slid.pixels, y)
+  tab.finger_down(css(".page"), x, y, finger: finger)
+  tab.finger_move(css(".page"), x + slid.pixels, y, finger: finger)
   expect tab.value(slid.label) != before
+  value = tab.value(slid.label).to_int() else panic("it's a number")
+  match slid {
+    :rate => :fraud_rate(rarity.stops[value])
+    :review_from => :review_from(value)
+    :decline_from => :decline_from(value)
+    :honest_hump => :second_hump(:honest, value)
+    :fraud_hump => :second_hump(:fraud, value)
+  }
 }
 
 test "a cancelled slide is dropped, and the same slide counts once the finger lifts" {
   tab = touch_screen()
-  slide_by_finger(tab, :rate)
+  _ = slide_by_finger(tab, :rate)
   expect tab.texts(css("#odds")) == ["1 in 10"]
   tab.cancel_touch()
   expect tab.texts(css("#odds")) == ["1 in 100"] and tab.value("How common fraud is") == "11"
   expect cost(tab) == "$717,675" and tab.is_disabled("Undo")
 
-  slide_by_finger(tab, :rate)
+  _ = slide_by_finger(tab, :rate)
   tab.finger_up()
   expect tab.texts(css("#odds")) == ["1 in 10"] and cost(tab) == "$3,276,925"
   tab.click("Undo")
@@ -302,7 +314,7 @@ test "a cancelled slide on any slider leaves a typed rate as it was" {
   tab = touch_screen()
   fill_in(tab, "Fraud rate, %", "1.3")
   for slid in Slid.all {
-    slide_by_finger(tab, slid)
+    _ = slide_by_finger(tab, slid)
     tab.cancel_touch()
     expect tab.value("Fraud rate, %") == "1.3" and zones(tab) == opening_zones
     expect thumbs(tab) == ["12", "52", "60", "0", "0"]
@@ -311,4 +323,90 @@ test "a cancelled slide on any slider leaves a typed rate as it was" {
 
   tab.click("Undo")
   expect tab.value("Fraud rate, %") == "1" and tab.is_disabled("Undo")
+}
+
+// With no finger down, the screen and the storage both have the timeline's scenario. Undo then
+// retraces the timeline, so there's no step for anything else.
+fn expect_at_rest(tab: BrowserTab, take timeline: Timeline) {
+  loop {
+    model = timeline.current()
+    expect_shown(tab, timeline)
+    expect saved(tab) == model
+    expect thumbs(tab) == [
+      "{rarity.nearest_stop(model.fraud_rate)}",
+      "{model.cutoffs.review_from}",
+      "{model.cutoffs.decline_from}",
+      "{model.honest.second_percent}",
+      "{model.fraud.second_percent}",
+    ]
+    if timeline.place == 0 { return }
+    step_in_both(tab, edit timeline, :undo)
+  }
+}
+
+fn Timeline.enter(edit self, entry: Entry) { @add(with_entry(@current(), entry)) }
+
+type Meanwhile = nothing | field | paste | drag | finished_slide | held_slide
+
+test "a slide is one step if its finger lifts and none if it's cancelled, whatever else is done" {
+  set_time_limit(10m)
+  (slid, meanwhile, is_cancelled) = (each(Slid.all), each(Meanwhile.all), each(false, true))
+  tab = touch_screen()
+  tab.resize(1280, 2100)
+  var timeline = Timeline {}
+  var held: List<Entry> = [slide_by_finger(tab, slid)]
+  match meanwhile {
+    :nothing => {}
+    :field => step_in_both(tab, edit timeline, :enter(:reviewers(3)))
+    :paste => {
+      tab.type("Back-test", backtest_a)
+      tab.press_in("Use this back-test", "enter")
+      timeline.enter(:backtest(backtest_text.read(backtest_a)))
+    }
+    :drag => {
+      four_scores = tab.bounding_box(css("#plot")).width * 0.04
+      tab.finger_down("Honest main peak", 16.0, 16.0, finger: 2)
+      tab.finger_move("Honest main peak", 16.0 + four_scores, 16.0, finger: 2)
+      tab.finger_up(finger: 2)
+      timeline.enter(:hump(:honest, :main, shape.Hump { center: 36, spread: 120 }))
+    }
+
+    // The other thumb is on another slider, except that both cutoffs are held together.
+    :finished_slide => {
+      timeline.enter(slide_by_finger(tab, Slid.all[(Int(slid) + 2) % 5], finger: 2))
+      tab.finger_up(finger: 2)
+    }
+    :held_slide => held.push(slide_by_finger(tab, Slid.all[(Int(slid) + 1) % 5], finger: 2))
+  }
+
+  if is_cancelled {
+    tab.cancel_touch()
+  } else {
+    for i, entry in held {
+      tab.finger_up(finger: i + 1)
+      timeline.enter(entry)
+    }
+  }
+
+  expect_at_rest(tab, timeline)
+}
+
+// At 45 degrees, the browser cancels the pointer to scroll, but goes on moving the thumb.
+test "a touch on a slider that becomes a scroll leaves on the screen what's saved" {
+  set_time_limit(5m)
+  (slid, is_cancelled) = (each(Slid.all), each(false, true))
+  tab = touch_screen()
+  box = tab.bounding_box(slid.label)
+  (x, y) = (thumb_center(tab, slid.label).round(), (box.y + box.height / 2.0).round())
+  tab.finger_down(css(".page"), x, y)
+  tab.finger_move(css(".page"), x + each(0.0, 2.0 * slid.pixels), y - 120.0)
+  var timeline = Timeline {}
+  if is_cancelled {
+    tab.cancel_touch()
+  } else {
+    tab.finger_up()
+    timeline.add(saved(tab))
+  }
+
+  expect_at_rest(tab, timeline)
 }
