@@ -21,7 +21,9 @@ Should the costs per 1,000 add up, or should each be its nearest dollar? They ca
 - The advice follows the whole cases, so that it agrees with the table. With only a handful of frauds it fits their rounding: 77 applications get cutoffs that "cost $0". The score chart marks it with dashed lines, and labels a cutoff of 100 "none".
 - Among equally cheap cutoffs, the advice has the fewest reviews, then the highest review cutoff, and then the highest decline cutoff.
 - "Accurate" means the area under the curve of catches against false alarms.
-- A whole drag or slide is one step to undo. Whatever is entered in the middle of a drag on the chart counts as if it had come before it. Undo and Redo drop the drag, and a paste drops that of a peak.
+- A whole drag or slide is one step to undo, and whatever is entered in the middle of one counts as if it had come before it. A paste drops a peak's drag or a second hump's slide. Undo and Redo drop a drag, and first finish a slide where it is.
+- A drag or slide whose touch is cancelled is dropped at once, and is no step to undo. So is a touch on a slider that becomes a scroll, unless the browser goes on moving the thumb. The cutoffs' two thumbs are one slider, so lifting a finger from either finishes the slide of both.
+- Once no finger or button is down, the scenario on the screen is the one that's saved, unless the page says "Not saved".
 - A scenario lasts for its tab. A reload keeps it, though not what there was to undo, and a new tab starts over.
 
 A range of scores can mislead in two ways. Each is looked for in the smooth curves, and is flagged only if the whole cases show it too. Its percentages get as many decimals as it takes to show the difference.
@@ -82,6 +84,7 @@ SPEC.md's three rules come first. The files are in site/src.
 ## What's only tested
 - **The page's words and figures.** Page tests compare the table, the advice and the flags with figures that were worked out separately, including during a drag and after a main or a second hump has moved. Another takes drawn entries, pastes, key presses, switching the table, undoing, redoing and reloading, and checks the table and the advice against a plain list of scenarios. A third interrupts drags with keys, entries, Undo, Redo and a second finger, and checks the whole history.
 - **What a press takes,** in Chromium: the grip or ring that's in front, with both cutoffs and up to four peaks crowded together, by mouse and by an emulated finger, in windows from 320 to 1920 px wide.
+- **How a slide ends,** in Chromium: each thumb is lifted, cancelled or turned into a scroll, alone and while other controls are used, and the screen, what's saved and the history are checked. The touch is emulated.
 - **Finding the flags.** They're compared with a slow model that tries every range, or for a back-test one that uses its own counts, and both thresholds are tried from each side.
 - **The curves.** A hump agrees with a table of the normal distribution. In drawn scenarios, of up to 10,000,000 applications, each count below a cutoff is within 0.505 of a case of what the formula for a bell curve gives.
 - **The layout,** in Chromium: that the thumbs are on the cutoff lines, that no flag mark cuts a word, that the score chart and the four figures open in sight at 1280 by 720, that the advice, the table and the back-test's box follow in that order, and that the table fits a phone. Figures too long for a phone make the table scroll sideways.

@@ -5,6 +5,7 @@ import ./population { Dollars }
 import ./rarity
 import ./scenario { Group }
 import ./session { enter, slide }
+import ./sliding { Sliding }
 import ./wording
 
 fn enter_rate(text: Str) {
@@ -49,7 +50,7 @@ view Rarity() {
 view RateControls() {
   // The slider and the field change the rate alone.
   claim before enter(entry) { entry is :fraud_rate(_) }
-  claim before slide(entry) { entry is :fraud_rate(_) }
+  claim before slide(thumb, _) { thumb == :rate }
   claim session.start_drag never called and session.continue_drag never called
   claim session.drop_drag never called
   claim session.step_back never called and session.step_forward never called
@@ -57,20 +58,18 @@ view RateControls() {
   live rate = session.scenario.fraud_rate
 
   <p id="odds" class="fraud">{rarity.odds(@rate)}</p>
-  <input
-    type="range"
-    class="fraud"
-    aria-label="How common fraud is"
-    aria-valuetext={rarity.odds(@rate)}
-    min="0"
-    max={rarity.stops.size - 1}
-    value={rarity.nearest_stop(@rate)}
-    on.input={slide(:fraud_rate(rarity.stops[value]))}
-    on.change={session.finish_slide()}
-    // A thumb that's let go where it was has no change event, though a typed rate has gone to its
-    // stop.
-    on.pointerup={session.finish_slide()}
-  />
+  <Sliding thumbs={[:rate]}>
+    <input
+      type="range"
+      class="fraud"
+      aria-label="How common fraud is"
+      aria-valuetext={rarity.odds(@rate)}
+      min="0"
+      max={rarity.stops.size - 1}
+      value={rarity.nearest_stop(@rate)}
+      on.input={slide(:rate, rarity.stops[value])}
+    />
+  </Sliding>
   <label>
     "Fraud rate, %"
     <input inputmode="decimal" value={rarity.as_percentage(@rate)} on.change={enter_rate(value)}/>
@@ -140,15 +139,16 @@ view SecondHump(group: Group, label: Str) {
   <div class="hump {group.name}">
     <span>{label}</span>
     <b>"{@percent}%"</b>
-    <input
-      type="range"
-      aria-label={label}
-      min="0"
-      max="50"
-      value={@percent}
-      disabled={session.scenario.backtest is not none}
-      on.input={slide(:second_hump(group, value))}
-      on.change={session.finish_slide()}
-    />
+    <Sliding thumbs={[:second_hump(group)]}>
+      <input
+        type="range"
+        aria-label={label}
+        min="0"
+        max="50"
+        value={@percent}
+        disabled={session.scenario.backtest is not none}
+        on.input={slide(:second_hump(group), value)}
+      />
+    </Sliding>
   </div>
 }

@@ -4,6 +4,7 @@ import ./curves { Curves }
 import ./cutoffs { Decision }
 import ./histogram { score_count }
 import ./session
+import ./sliding { Sliding }
 import ./warnings { RiskStrip }
 import ./wording
 
@@ -72,22 +73,23 @@ view CutoffSlider() {
   fn slide_thumb() {
     shown = session.scenario.cutoffs
     if @range.low != shown.review_from {
-      session.slide(:review_from(@range.low))
+      session.slide(:review_from, @range.low)
     } else if @range.high != shown.decline_from {
-      session.slide(:decline_from(@range.high))
+      session.slide(:decline_from, @range.high)
     }
 
     show_cutoffs()
   }
 
-  <Slider
-    class="cutoff-slider"
-    aria-label="Cutoffs"
-    low_label="Review from"
-    high_label="Decline from"
-    max={score_count}
-    value={edit @range}
-    on.input={slide_thumb()}
-    on.change={session.finish_slide()}
-  />
+  <Sliding thumbs={[:review_from, :decline_from]}>
+    <Slider
+      class="cutoff-slider"
+      aria-label="Cutoffs"
+      low_label="Review from"
+      high_label="Decline from"
+      max={score_count}
+      value={edit @range}
+      on.input={slide_thumb()}
+    />
+  </Sliding>
 }

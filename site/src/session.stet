@@ -1,7 +1,7 @@
 // The scenario on the page, its history, and what follows from it.
 import extra/undo { History }
 import ./backtest { Backtest }
-import ./entry { Entry, with_entry }
+import ./entry { Entry, Thumb, with_entry, with_slides }
 import ./handles { Drag, Spot }
 import ./saving
 import ./scenario { Scenario }
@@ -13,10 +13,10 @@ var history = History<Scenario>.new()
 pub var is_saved = true
 
 // Moves that are under way are only laid over it, so no step can hold half of one.
-var sliding: Entry? = none
+var slides = Map<Thumb, Int>()
 pub var drag: Drag? = none
 
-live undragged = if @sliding is some(slid) { with_entry(@settled, slid) } else { @settled }
+live undragged = with_slides(@settled, @slides)
 
 pub live scenario = if @drag is some(held) {
   with_entry(@undragged, held.entry())
@@ -45,27 +45,25 @@ fn add_step(next: Scenario) {
   @settled = next
 }
 
-pub fn enter(entry: Entry) {
-  finish_slide()
-  add_step(with_entry(@settled, entry))
-}
+pub fn enter(entry: Entry) { add_step(with_entry(@settled, entry)) }
 
-// The peaks go, so one that's being dragged couldn't be followed outside the chart.
+// The peaks go and the humps' sliders are turned off, so a move of either couldn't be followed.
 pub fn use_backtest(pasted: Backtest) {
   if @drag?.handle is some(:peak(_, _)) { drop_drag() }
+  drop_slides([:second_hump(:honest), :second_hump(:fraud)])
   enter(:backtest(pasted))
 }
 
-// Shows a slider's latest value. That carries on the slide that's under way if it wholly replaces
-// it. Otherwise it's from another slider, and starts a step of its own.
-pub fn slide(entry: Entry) {
-  if with_entry(@undragged, entry) != with_entry(@settled, entry) { finish_slide() }
-  @sliding = entry
+// Shows a thumb's latest value, until its slide is finished or dropped.
+pub fn slide(thumb: Thumb, value: Int) { @slides[thumb] = value }
+
+pub fn finish_slides(thumbs: [Thumb]) {
+  for thumb in thumbs {
+    if @slides.swap_remove(thumb) is some(value) { enter(thumb.entry(value)) }
+  }
 }
 
-pub fn finish_slide() {
-  if @sliding.take() is some(slid) { add_step(with_entry(@settled, slid)) }
-}
+pub fn drop_slides(thumbs: [Thumb]) { @slides.retain((thumb, _) => not thumbs.has(thumb)) }
 
 pub fn start_drag(started: Drag) {
   if @drag is none { @drag = started }
@@ -87,12 +85,12 @@ pub fn drop_drag() { @drag = none }
 
 pub fn step_back() {
   drop_drag()
-  finish_slide()
+  finish_slides(@slides.keys())
   @history.undo(edit @settled)
 }
 
 pub fn step_forward() {
   drop_drag()
-  finish_slide()
+  finish_slides(@slides.keys())
   @history.redo(edit @settled)
 }
