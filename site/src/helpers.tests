@@ -37,6 +37,9 @@ pub const backtest_a = """
   90,99,120,600
   """
 
+// A's cases, in three wide bands.
+pub const backtest_w = "0,39,91500,340\n40,69,6400,420\n70,99,1100,1240"
+
 pub fn band(lowest: Int, highest: Int, honest: Cases, fraud: Cases) -> Band {
   Band { span: Span { low: lowest, high: highest + 1 }, honest, fraud }
 }

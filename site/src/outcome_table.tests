@@ -1,5 +1,5 @@
 import test_tabs { BrowserTab, css, open_tab }
-import ./helpers { backtest_a, fill_in, paste, table_rows }
+import ./helpers { backtest_a, backtest_w, cost, fill_in, paste, table_rows }
 
 with test_tabs
 
@@ -199,4 +199,32 @@ test "per 1,000, the largest entries are priced exactly" {
   tab.type("Decline from", "100")
   tab.type("Review from", "0")
   expect table_rows(tab)[3] == "All 0–99 500 500 1,000 $1,000,000,000"
+}
+
+fn caution(tab: BrowserTab) -> List<Text> { tab.texts(css("#own-split-bands")) }
+
+fn assuming(bands: Str) -> List<Text> {
+  [
+    "Your cutoffs split the back-test's {bands}, so their figures assume an even spread of cases there.",
+  ]
+}
+
+test "the table names the bands that our own cutoffs split, for a month or per 1,000" {
+  tab = open_tab("/")
+  tab.click(each("A month", "Per 1,000 applications"))
+  paste(tab, backtest_w)
+  fill_in(tab, "Reviewers", "100")
+  expect cost(tab) == "$1,648,975" and caution(tab) == assuming("band 40–69")
+  expect tab.texts(css("#advice li"))[1] == "Review 40–99" and tab.count(css("#split-bands")) == 0
+
+  tab.type("Review from", "40")
+  tab.type("Decline from", "70")
+  expect cost(tab) == "$920,250" and caution(tab).is_empty()
+
+  tab.type("Review from", "20")
+  tab.type("Decline from", "80")
+  expect cost(tab) == "$1,757,875" and caution(tab) == assuming("bands 0–39 and 70–99")
+
+  tab.click("Back to drawn curves")
+  expect caution(tab).is_empty()
 }
