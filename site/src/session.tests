@@ -2,7 +2,7 @@
 import test_tabs { BrowserTab, css, open_tab }
 import ./backtest { Backtest }
 import ./backtest_text
-import ./cutoffs { Decision }
+import ./cutoffs { Cutoffs, Decision }
 import ./entry { Entry }
 import ./helpers {
   Sketch, backtest_a, cost, fill_in, opening_zones, paste, saved, thumb_center, zones,
@@ -135,6 +135,23 @@ fn step_in_both(tab: BrowserTab, edit timeline: Timeline, step: Step) {
   timeline.add(next)
 }
 
+// A band's cases are shared out by a guess if its scores get more than one decision.
+fn guessed_bands(model: Scenario, cutoffs: Cutoffs) -> List<Text> {
+  pasted = model.backtest else return []
+  pasted.spans()
+    .filter(band => {
+      zones = Decision.all.map(decision => cutoffs.span(decision))
+      zones.count(zone => max(zone.low, band.low) < min(zone.high, band.high)) > 1
+    })
+    .map(band => wording.scores(band))
+}
+
+// The ranges of scores that some text names.
+fn named_bands(tab: BrowserTab, selector: Str) -> List<Text> {
+  words = tab.texts(css(selector)).join(" ").replace(",", "")
+  words.words().list().filter(word => word[0].is_digit()).map(word => Text(word))
+}
+
 fn expect_shown(tab: BrowserTab, timeline: Timeline) {
   model = timeline.current()
   model_desk = model.desk()
@@ -151,6 +168,8 @@ fn expect_shown(tab: BrowserTab, timeline: Timeline) {
   best = model_desk.cheapest()
   spans = Decision.all.map(decision => wording.scores(best.cutoffs.span(decision)))
   expect tab.texts(css("#advice b")) == spans + [wording.dollars(best.cost)]
+  expect named_bands(tab, "#own-split-bands") == guessed_bands(model, model.cutoffs)
+  expect named_bands(tab, "#split-bands") == guessed_bands(model, best.cutoffs)
   expect tab.is_disabled("Undo") == (timeline.place == 0)
   expect tab.is_disabled("Redo") == (timeline.place == timeline.scenarios.size - 1)
 }
