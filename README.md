@@ -50,7 +50,7 @@ Each line is a band: lowest score, highest score, honest count, fraud count.
 - A back-test gives both shapes, with each band's cases spread evenly over its scores. At any rate and volume, each group's count below every band's edge is less than one case from the back-test's share, so at its own totals you get back its very counts. A rate goes in steps of 0.01%, so above 10,000 cases its own totals can't always be set exactly.
 - The humps are kept behind it, and can't be changed until "Back to drawn curves". Pasting and going back are each one step to undo, and a reload keeps both the back-test and the humps.
 - Its own fraud rate is shown to the nearest 0.01%, halves up. "Use its rate" enters that rounded rate, and is off if that is outside 0.01% to 50%.
-- The advice names each band that a recommended cutoff splits, since it assumes an even spread there.
+- The advice names each band that a recommended cutoff splits, since it assumes an even spread there. Under the table, for a month or per 1,000, a caution does the same for the cutoffs in use. Each names a band once, in order, and changes no figure.
 - Flags are looked for band by band in the back-test's own counts, so none splits a band. Each says how many of the back-test's own frauds lie in its range.
 - The box offers the back-test in use, in order and with commas. It keeps its text when you go back to drawn curves.
 
@@ -76,6 +76,7 @@ SPEC.md's three rules come first. The files are in site/src.
 | With a back-test, at any rate and volume, each group's count below every band's edge is less than one case from the back-test's share. If the group is as large as the back-test's, each band gets its own count back (promises.stet). | That the chart draws those bands. |
 | An accepted paste is taken whole: every line with a digit is one of its bands. The bands cover each score once, and neither group is empty (backtest_text.stet, backtest.stet). | Reading a line's four numbers. That good text is accepted, and that bad text is refused with the right reason and changes nothing. |
 | A paste changes nothing in the scenario but the back-test. While one is in use, no control changes the humps behind it (backtest_box.stet, entry.stet). | That a reload keeps both. |
+| The bands that a pair of cutoffs is found to split are just those whose scores don't all get the same decision (cutoffs.stet). | That the table and the advice each name those for their own cutoffs, once and in order. |
 | A back-test's own rate is rounded to the nearest 0.01%, halves up. It can be used exactly when that's from 0.01% to 50% (backtest.stet). | The rate that's shown, and the "Use its rate" button. |
 | The advice's comparison with your cutoffs is true. The reviewers named in "Staff is the limit" are the fewest who save that much, and no staff saves more. If it says that more would save nothing, that's so (savings.stet). | Putting those answers into words. |
 | In a "Mostly honest" range, fraud's curve is the taller throughout, and most of the range's cases are honest. In a "Runs backwards" range, the lower part has a greater share of fraud than the upper part. No flag splits a band, and looking for flags can't panic (misleading.stet). | That every misleading range is flagged, where it begins and ends, and that slight ones are left out. The percentages and back-test frauds in a flag's words. |
@@ -88,7 +89,7 @@ SPEC.md's three rules come first. The files are in site/src.
 - **Finding the flags.** They're compared with a slow model that tries every range, or for a back-test one that uses its own counts, and both thresholds are tried from each side.
 - **The curves.** A hump agrees with a table of the normal distribution. In drawn scenarios, of up to 10,000,000 applications, each count below a cutoff is within 0.505 of a case of what the formula for a bell curve gives.
 - **The layout,** in Chromium: that the thumbs are on the cutoff lines, that no flag mark cuts a word, that the score chart and the four figures open in sight at 1280 by 720, that the advice, the table and the back-test's box follow in that order, and that the table fits a phone. Figures too long for a phone make the table scroll sideways.
-- **The rest:** the accuracy, the charts, the bands that the advice names, reading a typed rate or cost, dragging, undo and saving.
+- **The rest:** the accuracy, the charts, reading a typed rate or cost, dragging, undo and saving.
 
 Some guards in the drawing and the sliders, such as that a slider's position is on its scale, are checked at run time. `stet check -v` lists them.
 

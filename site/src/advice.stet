@@ -42,9 +42,7 @@ pub view Advice() {
     </p>
     if not @split.is_empty() {
       <p id="split-bands">
-        "They split the back-test's "
-        if @split.size == 1 { "band " } else { "bands " }
-        "{@split.map(band => wording.scores(band)).join(" and ")}, so the advice assumes an even spread of cases there."
+        "They split the back-test's {wording.bands(@split)}, so the advice assumes an even spread of cases there."
       </p>
     }
     <p id="staffing">{staffing()}</p>

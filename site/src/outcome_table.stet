@@ -2,6 +2,7 @@
 import extra/data_table { column }
 import ./outcome_rows { outcome_rows, rows_per_thousand }
 import ./session
+import ./wording
 
 table Basis | label: Str {
   month     | "A month"
@@ -26,6 +27,7 @@ pub view OutcomeTable() {
   }
 
   live table = data_table.table(@rows, it => it.decision, @columns)
+  live split = session.scenario.cutoffs.split_bands(session.scenario.bands())
 
   <section class="panel" id="outcomes">
     <header>
@@ -33,6 +35,12 @@ pub view OutcomeTable() {
       <BasisSwitch/>
     </header>
     <data_table.Table table={@table} label="Outcomes" cards={false}/>
+    if not @split.is_empty() {
+      <p id="own-split-bands">
+        "Your cutoffs split the back-test's {wording.bands(@split)}, so their figures assume an even "
+        "spread of cases there."
+      </p>
+    }
     <p class="hint">
       "Accepting costs you the frauds, declining costs you the honest customers, and each review "
       "has its price. A review is taken to find the truth, so a fraud is caught if it's reviewed "

@@ -41,6 +41,11 @@ pub fn scores(span: Span) -> Text {
   }
 }
 
+pub fn bands(spans: [Span]) -> Text {
+  noun = if spans.size == 1 { "band" } else { "bands" }
+  "{noun} {spans.map(span => scores(span)).join(" and ")}"
+}
+
 expect dollars(1_234_567) == "$1,234,567"
 expect [percent(2, 3), percent(1, 2), percent(0, 5), percent(0, 0)] == ["66.7%", "50%", "0%", "–"]
 expect [percent(1, 9999), percent(9998, 9999), percent(7, 7)] == ["<0.1%", ">99.9%", "100%"]
