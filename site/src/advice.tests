@@ -1,5 +1,5 @@
 import test_tabs { css, open_tab }
-import ./helpers { backtest_a, fill_in, paste }
+import ./helpers { backtest_a, backtest_w, fill_in, paste }
 
 with test_tabs
 
@@ -107,4 +107,31 @@ test "the advice for bands of any widths" {
   expect tab.texts(css("#advice li"))[1] == "Review 76–99"
   expect tab.has_text(css("#comparison"), "$1,117,475 a month, with 4,799 reviews.")
   expect tab.texts(css("#split-bands")) == assuming("band 60–84")
+}
+
+fn rough(frauds: Str) -> List<Text> {
+  [
+    "The month has {frauds}. These cutoffs and their cost are rough, since they fit the rounding of so few cases.",
+  ]
+}
+
+test "with one fraud or none, the advice is as it was but says that it's rough" {
+  tab = open_tab("/")
+  fill_in(tab, "Applications a month", "77")
+  expect tab.texts(css("#advice b")) == ["0–65", "none", "66–99", "$0"]
+  expect tab.texts(css("#few-frauds")) == rough("1 fraud")
+
+  fill_in(tab, "Applications a month", "4999")
+  fill_in(tab, "Fraud rate, %", "0.01")
+  expect tab.texts(css("#advice b")) == ["0–99", "none", "none", "$0"]
+  expect tab.texts(css("#few-frauds")) == rough("no frauds")
+}
+
+test "the advice is rough with 49 frauds and not with 50, for drawn curves or a back-test" {
+  tab = open_tab("/")
+  if each(false, true) { paste(tab, backtest_w) }
+  fill_in(tab, "Applications a month", "4949")
+  expect tab.texts(css("#few-frauds")) == rough("49 frauds")
+  fill_in(tab, "Applications a month", "4950")
+  expect tab.count(css("#few-frauds")) == 0
 }
