@@ -170,6 +170,16 @@ fn expect_shown(tab: BrowserTab, timeline: Timeline) {
   expect tab.texts(css("#advice b")) == spans + [wording.dollars(best.cost)]
   expect named_bands(tab, "#own-split-bands") == guessed_bands(model, model.cutoffs)
   expect named_bands(tab, "#split-bands") == guessed_bands(model, best.cutoffs)
+
+  // The month's frauds, to the nearest whole case.
+  frauds = (model.applications * model.fraud_rate + 5000) / 10_000
+  expect tab.texts(css("#few-frauds")).map(text => Text(text.cut('.').0)) == match frauds {
+    0 => ["The month has no frauds"]
+    1 => ["The month has 1 fraud"]
+    2..=49 => ["The month has {frauds} frauds"]
+    else => []
+  }
+
   expect tab.is_disabled("Undo") == (timeline.place == 0)
   expect tab.is_disabled("Redo") == (timeline.place == timeline.scenarios.size - 1)
 }
