@@ -18,7 +18,8 @@ Should the costs per 1,000 add up, or should each be its nearest dollar? They ca
 - A sideways drag keeps a curve's height, so that the peak stays under the pointer. Near either end of the scale that widens the curve. The arrow keys keep the spread.
 - A review always finds the truth. So a fraud that's reviewed or declined is a catch, and an honest applicant who is reviewed or declined is a false alarm.
 - The cost is that of the accepted frauds, the declined honest customers and the reviews. Idle reviewers cost nothing. Prices are whole dollars, and may be typed as "$3,000".
-- The advice follows the whole cases, so that it agrees with the table. With only a handful of frauds it fits their rounding: 77 applications get cutoffs that "cost $0". The score chart marks it with dashed lines, and labels a cutoff of 100 "none".
+- The advice follows the whole cases, so that it agrees with the table. The score chart marks it with dashed lines, and labels a cutoff of 100 "none".
+- With only a handful of frauds, the advice fits their rounding: 77 applications get cutoffs that "cost $0". So whenever the month has fewer than 50, with drawn curves or a back-test, the advice says how many, and that its cutoffs and cost are rough. That changes no figure and no advice.
 - Among equally cheap cutoffs, the advice has the fewest reviews, then the highest review cutoff, and then the highest decline cutoff.
 - "Accurate" means the area under the curve of catches against false alarms.
 - A whole drag or slide is one step to undo, and whatever is entered in the middle of one counts as if it had come before it. A paste drops a peak's drag or a second hump's slide. Undo and Redo drop a drag, and first finish a slide where it is.
@@ -67,7 +68,7 @@ SPEC.md's three rules come first. The files are in site/src.
 | Proved | Only tested |
 |-|-|
 | The month's Accept, Review and Decline rows each show the honest and fraudulent cases whose scores get that decision. They add up to the All row, which totals the applications (promises.stet). | The Scores and Cost cells. |
-| The recommended cutoffs fit the review capacity, and no pair of whole scores that fits costs less, counting the month's whole cases. Ties are broken in the order above (promises.stet, cheapest.stet). | The advice's words, and its marks on the chart. |
+| The recommended cutoffs fit the review capacity, and no pair of whole scores that fits costs less, counting the month's whole cases. Ties are broken in the order above (promises.stet, cheapest.stet). | The advice's words, its caution about few frauds, and its marks on the chart. |
 | Changing fraud's rarity changes neither shape. At any rate, each group's count below every cutoff is within half a case of the share that its curve gives (promises.stet). | That the curves on the chart stay still. |
 | The rate's slider and field change nothing but the rate. No step in the history changes both the rate and something else (assumptions.stet, entry.stet, app.stet). | That the rate is the one you typed or slid to, and that Undo and Redo retrace those steps. |
 | Per 1,000, every count and cost is less than one from its exact value. The table adds up, across and down, to exactly 1,000 applications (promises.stet). | The Scores cells, and that the month's costs, which these start from, are right. |
@@ -83,7 +84,7 @@ SPEC.md's three rules come first. The files are in site/src.
 | Once a drag on the chart has hold of a hump or a cutoff, it changes only that one, except that a cutoff pushes the other as far as it must. An arrow key on a peak changes only that hump (handles.stet). | That it moves at all, and where it ends up. That a press takes hold of the right one. |
 
 ## What's only tested
-- **The page's words and figures.** Page tests compare the table, the advice and the flags with figures that were worked out separately, including during a drag and after a main or a second hump has moved. Another takes drawn entries, pastes, key presses, switching the table, undoing, redoing and reloading, and checks the table and the advice against a plain list of scenarios. A third interrupts drags with keys, entries, Undo, Redo and a second finger, and checks the whole history.
+- **The page's words and figures.** Page tests compare the table, the advice and the flags with figures that were worked out separately, including during a drag and after a main or a second hump has moved. Another takes drawn entries, pastes, key presses, switching the table, undoing, redoing and reloading, and checks the table, the advice and their cautions against a plain list of scenarios. A third interrupts drags with keys, entries, Undo, Redo and a second finger, and checks the whole history.
 - **What a press takes,** in Chromium: the grip or ring that's in front, with both cutoffs and up to four peaks crowded together, by mouse and by an emulated finger, in windows from 320 to 1920 px wide.
 - **How a slide ends,** in Chromium: each thumb is lifted, cancelled or turned into a scroll, alone and while other controls are used, and the screen, what's saved and the history are checked. The touch is emulated.
 - **Finding the flags.** They're compared with a slow model that tries every range, or for a back-test one that uses its own counts, and both thresholds are tried from each side.

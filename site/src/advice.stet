@@ -4,6 +4,9 @@ import ./savings
 import ./session
 import ./wording { count, dollars }
 
+// With fewer frauds than this in the month, the advice is called rough.
+const enough_frauds = 50
+
 fn comparison() -> Text {
   match savings.compare(session.desk, session.advised, session.scenario.cutoffs) {
     :in_use => "You're using them."
@@ -24,6 +27,7 @@ fn staffing() -> Text {
 pub view Advice() {
   live advised = session.advised
   live split = @advised.cutoffs.split_bands(session.scenario.bands())
+  live frauds = session.everyone.fraud
 
   <section class="panel" id="advice">
     <header><h2>"The cheapest cutoffs that your staff can handle"</h2></header>
@@ -40,6 +44,13 @@ pub view Advice() {
       " a month, with {count(@advised.reviews, "review")}. "
       {comparison()}
     </p>
+    if @frauds < enough_frauds {
+      <p id="few-frauds">
+        "The month has "
+        if @frauds == 0 { "no frauds" } else { {count(@frauds, "fraud")} }
+        ". These cutoffs and their cost are rough, since they fit the rounding of so few cases."
+      </p>
+    }
     if not @split.is_empty() {
       <p id="split-bands">
         "They split the back-test's {wording.bands(@split)}, so the advice assumes an even spread of cases there."
