@@ -8,9 +8,6 @@ A page for a risk committee that has been told that a fraud score is highly accu
 
 It's written in Stet, whose pages are experimental, and it has no server.
 
-## A question for the owner
-Should the costs per 1,000 add up, or should each be its nearest dollar? They can't always do both: $333.33 and $333.33 come to $666.67. For now they add up, as the month's do, so that shows as $333, $334 and $667.
-
 ## The model
 - Scores are whole numbers from 0 to 99, and higher is more suspicious. Scores on another scale must be converted first. A score that equals a cutoff gets the stricter decision.
 - Each drawn curve is one or two bell-shaped humps. The counts are expected values in whole cases, and not a random sample.
@@ -34,7 +31,7 @@ A range of scores can mislead in two ways. Each is looked for in the smooth curv
 ## Per 1,000 applications
 - A figure's exact value is the month's, times 1,000, divided by the month's applications, however few those are. Each is shown in whole people or dollars, less than one from that value. So a 0 may hide a rare case, and may stand beside a cost.
 - The table still adds up, across and down, to 1,000 applications. Rounding each figure to its nearest would sometimes give 999 or 1,001, which SPEC.md rules out. So of the roundings that add up, it shows the one whose errors, totals included, come to the least. That's the nearest for every figure whenever those add up.
-- The costs add up to the All row in the same way.
+- The costs add up to the All row in the same way, so $333.33 and $333.33 show as $333, $334 and $667.
 - Among equally close roundings, frauds and costs go up before the honest do, and a stricter decision's before a milder one's.
 - The switch changes only the table and its note. Everything else stays monthly, including the warning that the staff can't do the reviews. It's no step to undo, and the page opens and reloads on the month.
 
@@ -46,9 +43,11 @@ Each line is a band: lowest score, highest score, honest count, fraud count.
     50,99,800,180
 
 - Tabs or commas separate the fields. On a line with tabs, a count may have thousands commas, in groups of three. Blank lines, spaces around fields, tabs at either end of a line, and a first nonblank line with no digits are ignored.
+- A heading isn't read, so it can't change the columns' order. Under `From,To,Fraud,Honest`, the third field is still the honest count.
 - Bands come in any order and any widths, and cover each score from 0 to 99 once. Counts are whole, from 0 to 100,000,000, and each group needs at least one case.
 - A paste is taken whole or not at all, and changes nothing but the two shapes. A refusal keeps the text. It names the first bad line, counting every line, or else the lowest score that's missing or covered twice, or else the empty group.
 - A back-test gives both shapes, with each band's cases spread evenly over its scores. At any rate and volume, each group's count below every band's edge is less than one case from the back-test's share, so at its own totals you get back its very counts. A rate goes in steps of 0.01%, so above 10,000 cases its own totals can't always be set exactly.
+- Wide bands can lower the accuracy, since they hide how the score ranks the cases inside each. The same cases can be "92.9% accurate" in ten bands and "89.6% accurate" in three.
 - The humps are kept behind it, and can't be changed until "Back to drawn curves". Pasting and going back are each one step to undo, and a reload keeps both the back-test and the humps.
 - Its own fraud rate is shown to the nearest 0.01%, halves up. "Use its rate" enters that rounded rate, and is off if that is outside 0.01% to 50%.
 - The advice names each band that a recommended cutoff splits, since it assumes an even spread there. Under the table, for a month or per 1,000, a caution does the same for the cutoffs in use. Each names a band once, in order, and changes no figure.

@@ -1,5 +1,7 @@
 # Reviews
 
+Bugs 1 to 3 are fixed, and the owner has settled the questions of both reviews. README.md has the rules as they now stand.
+
 ## 2027-01-09, at 550d3ca
 Two bugs, both in the controls. No figure was wrong for the scenario on the screen.
 

@@ -1,6 +1,6 @@
 // These figures are the ticket's.
 import test_tabs { BrowserTab, css, open_tab, role }
-import ./helpers { backtest_a, fill_in, paste, table_rows }
+import ./helpers { backtest_a, backtest_w, fill_in, paste, table_rows }
 
 with test_tabs
 
@@ -141,4 +141,12 @@ test "a perfect score costs nothing, at the most applications and the rarest fra
   ]
   expect tab.texts(css(".lead"))[0] == "The score is “100% accurate”"
   expect tab.count(css("#warnings li, .mark")) == 0
+}
+
+test "the same cases are less accurate in wide bands" {
+  tab = open_tab("/")
+  for (text, accuracy) in [(backtest_a, "92.9%"), (backtest_w, "89.6%")] {
+    paste(tab, text)
+    expect tab.texts(css(".lead"))[0] == "The score is “{accuracy} accurate”"
+  }
 }

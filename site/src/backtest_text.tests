@@ -12,6 +12,10 @@ test "each field of a line goes where it belongs" {
   expect write(read(backtest_a)) == backtest_a
 }
 
+test "a heading can't change the columns' order" {
+  expect read("From,To,Fraud,Honest\n0,99,20,9000").bands == [band(0, 99, 20, 9000)]
+}
+
 test "what's offered for editing reads back the same" (sketch: Sketch) {
   backtest = Backtest.of(sketch.bands())
   expect read(write(backtest)) == backtest
