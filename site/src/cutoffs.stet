@@ -56,8 +56,9 @@ pub fn Cutoffs.span(self, decision: Decision) -> Span {
 pub fn Cutoffs.split_bands(self, bands: [Span]) -> List<Span> {
   // These are just the bands whose scores don't all get the same decision.
   claim every band in bands {
-    result.has(band)
-      == any score in band.low..band.high { decision_for(self, score) != decision_for(self, band.low) }
+    result.has(band) == any score in band.low..band.high {
+      decision_for(self, score) != decision_for(self, band.low)
+    }
   }
 
   bands.filter(band => band.is_split_by(@review_from) or band.is_split_by(@decline_from))
