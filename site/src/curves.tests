@@ -1,32 +1,17 @@
 import test_tabs { BrowserTab, css, open_tab }
+import ./gestures { drag, grab, let_go, middle, move_to, on_plot, open_window, thumb_center }
 import ./helpers { backtest_a, fill_in, opening_zones, table_rows, zones }
 
 with test_tabs
 
-// `x` and `y` are percentages of the plot, from its top left corner.
-fn pixels(tab: BrowserTab, x: F64, y: F64) -> (F64, F64) {
-  box = tab.bounding_box(css("#plot"))
-  (box.width * x / 100.0, box.height * y / 100.0)
-}
-
-fn point(tab: BrowserTab, x: F64, y: F64) {
-  (left, down) = pixels(tab, x, y)
-  tab.point_at(css("#plot"), left, down)
-}
-
-fn grab(tab: BrowserTab, x: F64, y: F64) {
-  point(tab, x, y)
-  tab.pointer_down()
-}
-
 test "a dragged cutoff pushes the other, and the whole drag is one step to undo" {
   tab = open_tab("/")
-  grab(tab, 52.0, 50.0)
-  point(tab, 75.0, 50.0)
+  grab(tab, on_plot(tab, 52.0))
+  move_to(tab, on_plot(tab, 75.0))
   expect zones(tab) == "Accept 0–74, Review none, Decline 75–99"
-  point(tab, 40.0, 50.0)
-  tab.pointer_up()
-  point(tab, 20.0, 50.0)
+  move_to(tab, on_plot(tab, 40.0))
+  let_go(tab)
+  move_to(tab, on_plot(tab, 20.0))
   expect zones(tab) == "Accept 0–39, Review 40–59, Decline 60–99"
   expect tab.value("Review from") == "40"
   tab.click("Undo")
@@ -37,32 +22,29 @@ test "a dragged cutoff pushes the other, and the whole drag is one step to undo"
 
 test "a cutoff that's let go outside the chart stops at the end" {
   tab = open_tab("/")
-  grab(tab, 60.0, 50.0)
-  point(tab, 103.0, 110.0)
-  tab.pointer_up()
-  point(tab, 70.0, 50.0)
+  grab(tab, on_plot(tab, 60.0))
+  move_to(tab, on_plot(tab, 103.0, 110.0))
+  let_go(tab)
+  move_to(tab, on_plot(tab, 70.0))
   expect zones(tab) == "Accept 0–51, Review 52–99, Decline none"
 }
 
 test "Escape drops a drag" {
   tab = open_tab("/")
-  grab(tab, 60.0, 50.0)
-  point(tab, 80.0, 50.0)
+  grab(tab, on_plot(tab, 60.0))
+  move_to(tab, on_plot(tab, 80.0))
   tab.press("escape")
-  point(tab, 90.0, 50.0)
-  tab.pointer_up()
+  move_to(tab, on_plot(tab, 90.0))
+  let_go(tab)
   expect zones(tab) == opening_zones and tab.is_disabled("Undo")
 }
 
 test "a second finger doesn't disturb a drag, and an interruption drops it" {
-  tab = test_tabs.open_blank_tab()
-  tab.add_touch_screen()
-  tab.visit("/")
-  (step, y) = pixels(tab, 1.0, 50.0)
-  tab.finger_down(css("#plot"), 60.0 * step, y)
-  tab.finger_move(css("#plot"), 80.0 * step, y)
-  tab.finger_down(css("#plot"), 52.0 * step, y, finger: 2)
-  tab.finger_move(css("#plot"), 30.0 * step, y, finger: 2)
+  tab = open_window(:finger)
+  grab(tab, on_plot(tab, 60.0), :finger)
+  move_to(tab, on_plot(tab, 80.0), :finger)
+  grab(tab, on_plot(tab, 52.0), :second_finger)
+  move_to(tab, on_plot(tab, 30.0), :second_finger)
   expect zones(tab) == "Accept 0–51, Review 52–79, Decline 80–99"
   tab.cancel_touch()
   expect zones(tab) == opening_zones
@@ -71,12 +53,12 @@ test "a second finger doesn't disturb a drag, and an interruption drops it" {
 test "a rate that's set in the middle of a drag is kept, whether the drag is finished or dropped" {
   tab = open_tab("/")
   is_dropped = each(false, true)
-  grab(tab, 60.0, 50.0)
-  point(tab, 70.0, 50.0)
+  grab(tab, on_plot(tab, 60.0))
+  move_to(tab, on_plot(tab, 70.0))
   tab.press_in("How common fraud is", "right")
-  point(tab, 80.0, 50.0)
+  move_to(tab, on_plot(tab, 80.0))
   if is_dropped { tab.press("escape") }
-  tab.pointer_up()
+  let_go(tab)
   expect tab.value("Fraud rate, %") == "1.5"
   expect zones(tab)
     == if is_dropped { opening_zones } else { "Accept 0–51, Review 52–79, Decline 80–99" }
@@ -85,21 +67,21 @@ test "a rate that's set in the middle of a drag is kept, whether the drag is fin
 // The peak starts 69.4% of the way up, so 83.3% is a fifth higher.
 test "a peak follows the pointer, and narrows as it rises" {
   tab = open_tab("/")
-  grab(tab, 66.5, 30.6)
-  point(tab, 72.5, 16.7)
-  tab.pointer_up()
+  grab(tab, on_plot(tab, 66.5, 30.6))
+  move_to(tab, on_plot(tab, 72.5, 16.7))
+  let_go(tab)
   expect tab.attribute("Fraud main peak", "aria-valuetext") == "Score 72, spread 10.0"
   expect tab.attribute("Honest main peak", "aria-valuetext") == "Score 32, spread 12.0"
 }
 
 test "a curve can be dragged by its body, and a mere click changes nothing" {
   tab = open_tab("/")
-  grab(tab, 25.0, 80.0)
-  tab.pointer_up()
+  grab(tab, on_plot(tab, 25.0, 80.0))
+  let_go(tab)
   expect tab.is_disabled("Undo")
-  grab(tab, 25.0, 80.0)
-  point(tab, 35.0, 80.0)
-  tab.pointer_up()
+  grab(tab, on_plot(tab, 25.0, 80.0))
+  move_to(tab, on_plot(tab, 35.0, 80.0))
+  let_go(tab)
   expect tab.attribute("Honest main peak", "aria-valuetext") == "Score 42, spread 12.0"
 }
 
@@ -130,16 +112,6 @@ test "the keys reach any spread that a drag can" {
   expect hump(tab, "Fraud main peak") == "Score 66, spread {wanted / 10}.{wanted % 10}"
 }
 
-// Moves a peak by percentages of the plot, to the right and upward.
-fn drag_peak(tab: BrowserTab, label: Str, right: F64, up: F64 = 0.0) {
-  (plot, peak) = (tab.bounding_box(css("#plot")), tab.bounding_box(label))
-  x = 100.0 * (peak.x + peak.width / 2.0 - plot.x) / plot.width
-  y = 100.0 * (peak.y + peak.height / 2.0 - plot.y) / plot.height
-  grab(tab, x, y)
-  point(tab, x + right, y - up)
-  tab.pointer_up()
-}
-
 fn hump(tab: BrowserTab, label: Str) -> Text { tab.attribute(label, "aria-valuetext") else "" }
 
 fn advice(tab: BrowserTab) -> List<Text> { tab.texts(css("#advice li, #comparison, #staffing")) }
@@ -147,7 +119,7 @@ fn advice(tab: BrowserTab) -> List<Text> { tab.texts(css("#advice li, #compariso
 test "the table and the advice follow a dragged curve, and its undoing" {
   tab = open_tab("/")
   before = table_rows(tab) + advice(tab)
-  drag_peak(tab, "Fraud main peak", -10.0)
+  drag(tab, middle(tab, "Fraud main peak"), -10.0)
   expect hump(tab, "Fraud main peak") == "Score 56, spread 12.0"
   expect table_rows(tab) == [
     "Accept 0–51 93,831 354 94,185 $885,000",
@@ -168,15 +140,15 @@ test "the table and the advice follow a dragged curve, and its undoing" {
 
 test "the table, the figures and the advice keep up before a drag is let go" {
   tab = open_tab("/")
-  grab(tab, 60.0, 50.0)
-  point(tab, 80.0, 50.0)
+  grab(tab, on_plot(tab, 60.0))
+  move_to(tab, on_plot(tab, 80.0))
   expect table_rows(tab)[1] == "Review 52–79 5,165 758 5,923 $148,075"
   expect tab.texts(css("#workload .amount")) == ["5,923"]
   tab.press("escape")
-  tab.pointer_up()
+  let_go(tab)
 
-  grab(tab, 66.5, 30.6)
-  point(tab, 56.5, 30.6)
+  grab(tab, on_plot(tab, 66.5, 30.6))
+  move_to(tab, on_plot(tab, 56.5, 30.6))
   expect table_rows(tab)[0] == "Accept 0–51 93,831 354 94,185 $885,000"
   expect tab.texts(css("#caught .amount")) == ["646"]
   expect tab.texts(css("#comparison b")) == ["$1,101,825"]
@@ -204,7 +176,7 @@ test "the table and the advice follow a curve that the keys move and widen" {
 test "a second hump is dragged alone, and the table and the advice follow" {
   tab = open_tab("/")
   tab.type("Fraud in disguise", "25")
-  drag_peak(tab, "Fraud second peak", 30.0)
+  drag(tab, middle(tab, "Fraud second peak"), 30.0)
   expect hump(tab, "Fraud second peak") == "Score 42, spread 5.0"
   expect hump(tab, "Fraud main peak") == "Score 66, spread 12.0"
   expect table_rows(tab) == [
@@ -226,7 +198,7 @@ test "a second hump is dragged alone, and the table and the advice follow" {
 test "a second hump narrows as it rises, and keeps its share" {
   tab = open_tab("/")
   tab.type("Unusual honest people", "20")
-  drag_peak(tab, "Honest second peak", -10.0, up: 10.4)
+  drag(tab, middle(tab, "Honest second peak"), -10.0, up: 10.4)
   expect hump(tab, "Honest second peak") == "Score 78, spread 3.2"
   expect hump(tab, "Honest main peak") == "Score 32, spread 12.0"
   expect table_rows(tab)[2] == "Decline 60–99 20,670 705 21,375 $6,201,000"
@@ -234,11 +206,11 @@ test "a second hump narrows as it rises, and keeps its share" {
 
 test "undoing a rate that was set during a drag moves no curve" {
   tab = open_tab("/")
-  grab(tab, 66.5, 30.6)
-  point(tab, 56.5, 30.6)
+  grab(tab, on_plot(tab, 66.5, 30.6))
+  move_to(tab, on_plot(tab, 56.5, 30.6))
   tab.press_in("How common fraud is", "right")
   tab.press("escape")
-  tab.pointer_up()
+  let_go(tab)
   tab.click("Undo")
   expect hump(tab, "Fraud main peak") == "Score 66, spread 12.0"
   expect tab.value("Fraud rate, %") == "1" and tab.is_disabled("Undo")
@@ -246,22 +218,22 @@ test "undoing a rate that was set during a drag moves no curve" {
 
 test "a cutoff that's set while the other is dragged is kept" {
   tab = open_tab("/")
-  grab(tab, 52.0, 50.0)
-  point(tab, 45.0, 50.0)
+  grab(tab, on_plot(tab, 52.0))
+  move_to(tab, on_plot(tab, 45.0))
   tab.press_in("Decline from", "right")
-  point(tab, 44.0, 50.0)
-  tab.pointer_up()
+  move_to(tab, on_plot(tab, 44.0))
+  let_go(tab)
   expect zones(tab) == "Accept 0–43, Review 44–60, Decline 61–99"
 }
 
 test "the Undo button drops a drag, so that Escape can't bring back what was undone" {
   tab = open_tab("/")
   tab.press_in("Fraud main peak", "left")
-  grab(tab, 65.5, 30.6)
-  point(tab, 56.5, 30.6)
+  grab(tab, on_plot(tab, 65.5, 30.6))
+  move_to(tab, on_plot(tab, 56.5, 30.6))
   tab.press_in("Undo", "enter")
   tab.press("escape")
-  tab.pointer_up()
+  let_go(tab)
   expect hump(tab, "Fraud main peak") == "Score 66, spread 12.0" and tab.is_enabled("Redo")
 }
 
@@ -269,14 +241,11 @@ test "the Undo button drops a drag, so that Escape can't bring back what was und
 test "a rate that's slid back to the nearest stop isn't undone along with the next move" {
   tab = open_tab("/")
   fill_in(tab, "Fraud rate, %", "1.1")
-  slider = "How common fraud is"
-  box = tab.bounding_box(slider)
-  (thumb, y) = (8.0 + (box.width - 16.0) * 11.0 / 21.0, box.height / 2.0)
-  tab.point_at(slider, thumb, y)
-  tab.pointer_down()
-  tab.point_at(slider, thumb + 40.0, y)
-  tab.point_at(slider, thumb, y)
-  tab.pointer_up()
+  start = thumb_center(tab, "How common fraud is")
+  grab(tab, start)
+  move_to(tab, start.moved(40.0))
+  move_to(tab, start)
+  let_go(tab)
   tab.press_in("Fraud main peak", "left")
   tab.click("Undo")
   expect hump(tab, "Fraud main peak") == "Score 66, spread 12.0"
@@ -315,7 +284,7 @@ fn interrupt(tab: BrowserTab, gesture: Gesture, interruption: Interruption) {
     :redo => tab.press_in("Redo", "enter")
     :stray_tap => tab.tap("Honest main peak")
     :stray_touch_cancelled => {
-      tab.finger_down(css("#plot"), 10.0, 10.0)
+      grab(tab, on_plot(tab, 1.5, 3.0), :finger)
       tab.cancel_touch()
     }
   }
@@ -324,8 +293,7 @@ fn interrupt(tab: BrowserTab, gesture: Gesture, interruption: Interruption) {
 // The page starts with a step to undo and a step to redo. The window is tall enough that no
 // control scrolls the chart away when it gets the focus.
 fn tab_with_history() -> BrowserTab {
-  tab = open_tab("/")
-  tab.resize(1280, 1700)
+  tab = open_window(height: 1700)
   tab.press_in("How common fraud is", "left")
   tab.press("left")
   tab.press("ctrl+z")
@@ -351,17 +319,17 @@ test "whatever is done in the middle of a drag counts as if it had come before i
   is_escaped = each(false, true)
 
   mixed = tab_with_history()
-  grab(mixed, gesture.start_x, gesture.start_y)
+  grab(mixed, on_plot(mixed, gesture.start_x, gesture.start_y))
 
   // The button takes the advice that's on the screen, which a curve that had moved would change.
   if (gesture, interruption) != (:fraud_peak, :advice) {
-    point(mixed, gesture.end_x + 2.0, gesture.start_y)
+    move_to(mixed, on_plot(mixed, gesture.end_x + 2.0, gesture.start_y))
   }
 
   interrupt(mixed, gesture, interruption)
-  point(mixed, gesture.end_x, gesture.start_y)
+  move_to(mixed, on_plot(mixed, gesture.end_x, gesture.start_y))
   if is_escaped { mixed.press("escape") }
-  mixed.pointer_up()
+  let_go(mixed)
   found = every_step(mixed)
   mixed.close()
 
@@ -374,9 +342,9 @@ test "whatever is done in the middle of a drag counts as if it had come before i
       :fraud_peak => gesture.start_x
     }
 
-    grab(in_turn, start_x, gesture.start_y)
-    point(in_turn, gesture.end_x, gesture.start_y)
-    in_turn.pointer_up()
+    grab(in_turn, on_plot(in_turn, start_x, gesture.start_y))
+    move_to(in_turn, on_plot(in_turn, gesture.end_x, gesture.start_y))
+    let_go(in_turn)
   }
 
   expect found == every_step(in_turn)
@@ -384,31 +352,30 @@ test "whatever is done in the middle of a drag counts as if it had come before i
 
 test "a finger that brushes the chart and scrolls doesn't drop the mouse's drag" {
   tab = open_tab("/")
-  (x, y) = pixels(tab, 95.0, 50.0)
-  grab(tab, 60.0, 50.0)
-  point(tab, 80.0, 50.0)
-  tab.finger_down(css("#plot"), x, y)
-  tab.finger_move(css("#plot"), x, y - 80.0)
-  tab.finger_up()
-  tab.pointer_up()
+  grab(tab, on_plot(tab, 60.0))
+  move_to(tab, on_plot(tab, 80.0))
+  brushed = on_plot(tab, 95.0)
+  grab(tab, brushed, :finger)
+  move_to(tab, brushed.moved(0.0, up: 80.0), :finger)
+  let_go(tab, :finger)
+  let_go(tab)
   expect zones(tab) == "Accept 0–51, Review 52–79, Decline 80–99"
 }
 
 test "a paste in the middle of a drag drops a peak, but not a cutoff" {
-  tab = open_tab("/")
-  tab.resize(1280, 2100)
+  tab = open_window(height: 2100)
   gesture = each(Gesture.fraud_peak, Gesture.review_line)
   tab.type("Back-test", backtest_a)
-  grab(tab, gesture.start_x, gesture.start_y)
-  point(tab, gesture.end_x, gesture.start_y)
+  grab(tab, on_plot(tab, gesture.start_x, gesture.start_y))
+  move_to(tab, on_plot(tab, gesture.end_x, gesture.start_y))
   tab.press_in("Use this back-test", "enter")
-  point(tab, 45.0, 130.0)
-  tab.pointer_up()
+  move_to(tab, on_plot(tab, 45.0, 130.0))
+  let_go(tab)
 
   // The cutoffs can still be dragged.
-  grab(tab, 60.0, 50.0)
-  point(tab, 80.0, 50.0)
-  tab.pointer_up()
+  grab(tab, on_plot(tab, 60.0))
+  move_to(tab, on_plot(tab, 80.0))
+  let_go(tab)
   tab.click("Back to drawn curves")
   review_from = if gesture == :fraud_peak { 52 } else { 45 }
   expect zones(tab) == "Accept 0–{review_from - 1}, Review {review_from}–79, Decline 80–99"

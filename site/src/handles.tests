@@ -1,67 +1,31 @@
 // Which handle a press takes hold of.
 import json
 import random
-import test_tabs { BrowserTab, css, open_blank_tab }
+import test_tabs { BrowserTab, css }
+import ./gestures { Point, Pointer, drag, middle, open_window }
 import ./helpers { cost, opening_zones, saved, zones }
 import ./stories
 
 with test_tabs
 
-type Pointer = mouse | finger
-
-fn open_window(pointer: Pointer, width: Int) -> BrowserTab {
-  tab = open_blank_tab()
-  if pointer == :finger { tab.add_touch_screen() }
-  tab.resize(width, 720)
-  tab.visit("/")
-  tab
-}
-
-// In pixels, from the top left corner of the chart's panel.
-data Point { x: F64, y: F64 }
-
-fn middle(tab: BrowserTab, target: Str) -> Point {
-  (panel, box) = (tab.bounding_box(css("#scores")), tab.bounding_box(target))
-  Point { x: box.x + box.width / 2.0 - panel.x, y: box.y + box.height / 2.0 - panel.y }
-}
-
-// Presses a point, drags it sideways by some scores, and lets go.
-fn drag_from(tab: BrowserTab, pointer: Pointer, start: Point, scores: Int) {
-  Point { x, y } = start
-  end = x + tab.bounding_box(css("#plot")).width * F64(scores) / 100.0
-  match pointer {
-    :mouse => {
-      tab.point_at(css("#scores"), x, y)
-      tab.pointer_down()
-      tab.point_at(css("#scores"), end, y)
-      tab.pointer_up()
-    }
-    :finger => {
-      tab.finger_down(css("#scores"), x, y)
-      tab.finger_move(css("#scores"), end, y)
-      tab.finger_up()
-    }
-  }
-}
-
-fn drag(tab: BrowserTab, pointer: Pointer, selector: Str, scores: Int) {
-  drag_from(tab, pointer, middle(tab, css(selector)), scores)
+fn drag_grip(tab: BrowserTab, name: Str, scores: Int, pointer: Pointer = :mouse) {
+  drag(tab, middle(tab, css(".{name} .grip")), F64(scores), pointer: pointer)
 }
 
 test "the review grip comes back from beside the decline cutoff" {
   (pointer, width) = each((Pointer.mouse, 1280), (Pointer.finger, 390))
   scores = each(8, 7)
   tab = open_window(pointer, width)
-  drag(tab, pointer, ".review .grip", scores)
+  drag_grip(tab, "review", scores, pointer)
   expect tab.value("Review from") == "{52 + scores}"
-  drag(tab, pointer, ".review .grip", -scores)
+  drag_grip(tab, "review", -scores, pointer)
   expect zones(tab) == opening_zones and cost(tab) == "$717,675"
 }
 
 test "the decline grip leaves the review cutoff where they met" {
-  tab = open_window(:mouse, 1280)
-  drag(tab, :mouse, ".review .grip", 8)
-  drag(tab, :mouse, ".decline .grip", 10)
+  tab = open_window()
+  drag_grip(tab, "review", 8)
+  drag_grip(tab, "decline", 10)
   expect zones(tab) == "Accept 0–59, Review 60–69, Decline 70–99" and cost(tab) == "$796,900"
 }
 
@@ -70,23 +34,23 @@ fn narrow_the_fraud_curve(tab: BrowserTab) {
 }
 
 test "the decline grip comes back from beside a tall peak" {
-  pointer = each(Pointer.all)
-  tab = open_window(pointer, 1280)
+  pointer = each(Pointer.mouse, Pointer.finger)
+  tab = open_window(pointer)
   narrow_the_fraud_curve(tab)
-  drag(tab, pointer, ".decline .grip", 4)
+  drag_grip(tab, "decline", 4, pointer)
   expect cost(tab) == "$437,900"
-  drag(tab, pointer, ".decline .grip", -4)
+  drag_grip(tab, "decline", -4, pointer)
   expect zones(tab) == opening_zones and cost(tab) == "$615,275"
   expect tab.texts(css(".lead"))[0] == "The score is “98.5% accurate”"
   expect tab.texts(css("#comparison b")) == ["$373,575"]
 }
 
 test "a ring that covers part of a grip takes its peak" {
-  pointer = each(Pointer.all)
-  tab = open_window(pointer, 1280)
+  pointer = each(Pointer.mouse, Pointer.finger)
+  tab = open_window(pointer)
   narrow_the_fraud_curve(tab)
   tab.type("Decline from", "64")
-  drag(tab, pointer, ".peak.fraud", 4)
+  drag(tab, middle(tab, "Fraud main peak"), 4.0, pointer: pointer)
   expect tab.attribute("Fraud main peak", "aria-valuenow") == "70"
   expect zones(tab) == "Accept 0–51, Review 52–63, Decline 64–99" and cost(tab) == "$332,850"
   expect tab.texts(css(".lead"))[0] == "The score is “99.2% accurate”"
@@ -141,10 +105,10 @@ fn knobs(tab: BrowserTab, scenario: Scenario) -> List<Knob> {
 // Drags from a point, and expects just that handle to move, but for a cutoff that's in its way.
 fn expect_taken(tab: BrowserTab, pointer: Pointer, point: Point, taken: Handle, all: [Knob]) {
   before = saved(tab)
-  scores = if taken.spot(before).x < 50.0 { 8 } else { -8 }
-  drag_from(tab, pointer, point, scores)
+  scores = if taken.spot(before).x < 50.0 { 8.0 } else { -8.0 }
+  drag(tab, point, scores, pointer: pointer)
   after = saved(tab)
-  goal = taken.spot(before).x + F64(scores)
+  goal = taken.spot(before).x + scores
   for knob in all {
     was = knob.handle.spot(before).x
     expect knob.handle.spot(after).x == match (taken, knob.handle) {
@@ -160,7 +124,7 @@ fn expect_taken(tab: BrowserTab, pointer: Pointer, point: Point, taken: Handle, 
 // Generated parameters would take hundreds of runs in Chromium, so the crowds come from seeds.
 test "a press takes the grip or the ring that shows under it, however crowded they are" {
   set_time_limit(10m)
-  (pointer, width) = (each(Pointer.all), each(320, 390, 1280, 1920))
+  (pointer, width) = (each(Pointer.mouse, Pointer.finger), each(320, 390, 1280, 1920))
   var dice = random.stream(width, Int(pointer))
   tab = open_window(pointer, width)
   var presses = 0
@@ -168,6 +132,9 @@ test "a press takes the grip or the ring that shows under it, however crowded th
     scenario = crowd(edit dice, place)
     tab.store(:session, "scenario", json.encode(scenario))
     tab.reload()
+
+    // On the narrowest phone, the foot of the chart opens out of sight.
+    tab.scroll_by(css("html"), 0.0, tab.bounding_box(css("#scores")).y)
     drawn = knobs(tab, scenario)
     for aimed in drawn + drawn {
       point = Point {

@@ -89,12 +89,3 @@ pub fn cost(tab: BrowserTab) -> Text { tab.texts(css("#cost .amount")).join(" ")
 pub fn saved(tab: BrowserTab) -> Scenario {
   json.decode<Scenario>(tab.stored(:session, "scenario") else panic("it's saved as it opens"))
 }
-
-// A browser runs the center of a 16 pixel thumb from 8 pixels inside one end to 8 inside the other.
-pub fn thumb_center(tab: BrowserTab, label: Str) -> F64 {
-  [some(low), some(high)] = ["min", "max"].map(name => tab.attribute(label, name)?.to_float())
-    else panic("a slider has two ends")
-  value = tab.value(label).to_float() else panic("it's a number")
-  box = tab.bounding_box(label)
-  box.x + 8.0 + if high == low { 0.0 } else { (box.width - 16.0) * (value - low) / (high - low) }
-}

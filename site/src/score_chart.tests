@@ -1,5 +1,6 @@
 import test_tabs { css, open_tab }
-import ./helpers { backtest_a, fill_in, paste, thumb_center }
+import ./gestures { grab, let_go, move_to, thumb_center }
+import ./helpers { backtest_a, fill_in, paste }
 
 with test_tabs
 
@@ -83,8 +84,8 @@ test "each thumb is centered on its cutoff line" {
     tab.type("Review from", "{review_from}")
     tab.type("Decline from", "{decline_from}")
     zone = tab.bounding_box(css(".zone.review"))
-    expect thumb_center(tab, "Review from").is_near(zone.x, 0.5)
-    expect thumb_center(tab, "Decline from").is_near(zone.x + zone.width, 0.5)
+    expect thumb_center(tab, "Review from").x.is_near(zone.x, 0.5)
+    expect thumb_center(tab, "Decline from").x.is_near(zone.x + zone.width, 0.5)
   }
 }
 
@@ -93,11 +94,9 @@ test "either thumb can be grabbed when the two meet" {
   tab.type("Decline from", "52")
   (side, moved, still) =
     each((-1.0, "Review from", "Decline from"), (1.0, "Decline from", "Review from"))
-  box = tab.bounding_box(css(".cutoff-slider"))
-  x = thumb_center(tab, moved) - box.x
-  tab.point_at(css(".cutoff-slider"), x + 4.0 * side, box.height / 2.0)
-  tab.pointer_down()
-  tab.point_at(css(".cutoff-slider"), x + 60.0 * side, box.height / 2.0)
-  tab.pointer_up()
+  center = thumb_center(tab, moved)
+  grab(tab, center.moved(4.0 * side))
+  move_to(tab, center.moved(60.0 * side))
+  let_go(tab)
   expect tab.value(moved) != "52" and tab.value(still) == "52"
 }

@@ -4,9 +4,10 @@ import ./backtest { Backtest }
 import ./backtest_text
 import ./cutoffs { Cutoffs, Decision }
 import ./entry { Entry }
-import ./helpers {
-  Sketch, backtest_a, cost, fill_in, opening_zones, paste, saved, thumb_center, zones,
+import ./gestures {
+  Point, Pointer, drag, grab, let_go, middle, move_to, open_window, start_slide, thumb_center,
 }
+import ./helpers { Sketch, backtest_a, cost, fill_in, opening_zones, paste, saved, zones }
 import ./outcome_rows { outcome_rows, rows_per_thousand }
 import ./wording
 import ./rarity
@@ -263,29 +264,22 @@ test "the page goes on working when nothing can be saved, and says so" {
 
 test "a whole slide is one step to undo, on any slider" {
   tab = open_tab("/")
-  (label, share) = each(
-    ("How common fraud is", 0.52),
-    ("Fraud in disguise", 0.03),
-    ("Review from", 0.52),
-    ("Decline from", 0.6),
-  )
-  (before, box) = (tab.value(label), tab.bounding_box(label))
-  (thumb, y) = (box.width * share, box.height / 2.0)
-  tab.point_at(label, thumb, y)
-  tab.pointer_down()
-  var passed = Set.of([before])
-  for pixels in [20.0, 40.0, 60.0] {
-    tab.point_at(label, if label == "Review from" { thumb - pixels } else { thumb + pixels }, y)
-    passed.add(tab.value(label))
+  slid = each(Slid.all)
+  var passed = Set.of([tab.value(slid.label)])
+  start = thumb_center(tab, slid.label)
+  grab(tab, start)
+  for thirds in 1..=3 {
+    move_to(tab, start.moved(slid.pixels * F64(thirds) / 3.0))
+    passed.add(tab.value(slid.label))
   }
 
-  tab.pointer_up()
+  let_go(tab)
   expect passed.size == 4
   tab.click("Undo")
   expect_shown(tab, Timeline { scenarios: [stories.opening, stories.opening] })
 }
 
-// Each thumb, with the pixels that a finger slides it by.
+// Each thumb, with the pixels that it's slid by.
 table Slid     | label: Str              | pixels: F64 {
   rate         | "How common fraud is"   | 60.0
   review_from  | "Review from"           | -60.0
@@ -294,25 +288,15 @@ table Slid     | label: Str              | pixels: F64 {
   fraud_hump   | "Fraud in disguise"     | 60.0
 }
 
-fn touch_screen() -> BrowserTab {
-  tab = test_tabs.open_blank_tab()
-  tab.add_touch_screen()
-  tab.resize(1280, 720)
-  tab.visit("/")
-  tab
-}
-
 fn thumbs(tab: BrowserTab) -> List<Text> { Slid.all.map(slid => tab.value(slid.label)) }
 
-// Slides a thumb and leaves the finger on it. Returns what the thumb then shows.
-fn slide_by_finger(tab: BrowserTab, slid: Slid, finger: Int = 1) -> Entry {
-  (before, box) = (tab.value(slid.label), tab.bounding_box(slid.label))
-  (x, y) = (thumb_center(tab, slid.label), box.y + box.height / 2.0)
-  tab.finger_down(css(".page"), x, y, finger: finger)
-  tab.finger_move(css(".page"), x + slid.pixels, y, finger: finger)
-  expect tab.value(slid.label) != before
-  value = tab.value(slid.label).to_int() else panic("it's a number")
-  match slid {
+// Slides a thumb and keeps hold of it. Returns what the thumb then shows.
+fn Slid.hold(self, tab: BrowserTab, pointer: Pointer) -> Entry {
+  before = tab.value(@label)
+  start_slide(tab, @label, @pixels, pointer)
+  expect tab.value(@label) != before
+  value = tab.value(@label).to_int() else panic("it's a number")
+  match self {
     :rate => :fraud_rate(rarity.stops[value])
     :review_from => :review_from(value)
     :decline_from => :decline_from(value)
@@ -322,15 +306,15 @@ fn slide_by_finger(tab: BrowserTab, slid: Slid, finger: Int = 1) -> Entry {
 }
 
 test "a cancelled slide is dropped, and the same slide counts once the finger lifts" {
-  tab = touch_screen()
-  _ = slide_by_finger(tab, :rate)
+  tab = open_window(:finger)
+  _ = Slid.rate.hold(tab, :finger)
   expect tab.texts(css("#odds")) == ["1 in 10"]
   tab.cancel_touch()
   expect tab.texts(css("#odds")) == ["1 in 100"] and tab.value("How common fraud is") == "11"
   expect cost(tab) == "$717,675" and tab.is_disabled("Undo")
 
-  _ = slide_by_finger(tab, :rate)
-  tab.finger_up()
+  _ = Slid.rate.hold(tab, :finger)
+  let_go(tab, :finger)
   expect tab.texts(css("#odds")) == ["1 in 10"] and cost(tab) == "$3,276,925"
   tab.click("Undo")
   expect cost(tab) == "$717,675" and tab.is_disabled("Undo")
@@ -340,10 +324,10 @@ test "a cancelled slide is dropped, and the same slide counts once the finger li
 }
 
 test "a cancelled slide on any slider leaves a typed rate as it was" {
-  tab = touch_screen()
+  tab = open_window(:finger)
   fill_in(tab, "Fraud rate, %", "1.3")
   for slid in Slid.all {
-    _ = slide_by_finger(tab, slid)
+    _ = slid.hold(tab, :finger)
     tab.cancel_touch()
     expect tab.value("Fraud rate, %") == "1.3" and zones(tab) == opening_zones
     expect thumbs(tab) == ["12", "52", "60", "0", "0"]
@@ -380,10 +364,9 @@ type Meanwhile = nothing | field | paste | drag | finished_slide | held_slide
 test "a slide is one step if its finger lifts and none if it's cancelled, whatever else is done" {
   set_time_limit(10m)
   (slid, meanwhile, is_cancelled) = (each(Slid.all), each(Meanwhile.all), each(false, true))
-  tab = touch_screen()
-  tab.resize(1280, 2100)
+  tab = open_window(:finger, height: 2100)
   var timeline = Timeline {}
-  var held: List<Entry> = [slide_by_finger(tab, slid)]
+  var held: List<Entry> = [slid.hold(tab, :finger)]
   match meanwhile {
     :nothing => {}
     :field => step_in_both(tab, edit timeline, :enter(:reviewers(3)))
@@ -393,26 +376,23 @@ test "a slide is one step if its finger lifts and none if it's cancelled, whatev
       timeline.enter(:backtest(backtest_text.read(backtest_a)))
     }
     :drag => {
-      four_scores = tab.bounding_box(css("#plot")).width * 0.04
-      tab.finger_down("Honest main peak", 16.0, 16.0, finger: 2)
-      tab.finger_move("Honest main peak", 16.0 + four_scores, 16.0, finger: 2)
-      tab.finger_up(finger: 2)
+      drag(tab, middle(tab, "Honest main peak"), 4.0, pointer: :second_finger)
       timeline.enter(:hump(:honest, :main, shape.Hump { center: 36, spread: 120 }))
     }
 
     // The other thumb is on another slider, except that both cutoffs are held together.
     :finished_slide => {
-      timeline.enter(slide_by_finger(tab, Slid.all[(Int(slid) + 2) % 5], finger: 2))
-      tab.finger_up(finger: 2)
+      timeline.enter(Slid.all[(Int(slid) + 2) % 5].hold(tab, :second_finger))
+      let_go(tab, :second_finger)
     }
-    :held_slide => held.push(slide_by_finger(tab, Slid.all[(Int(slid) + 1) % 5], finger: 2))
+    :held_slide => held.push(Slid.all[(Int(slid) + 1) % 5].hold(tab, :second_finger))
   }
 
   if is_cancelled {
     tab.cancel_touch()
   } else {
     for i, entry in held {
-      tab.finger_up(finger: i + 1)
+      let_go(tab, if i == 0 { :finger } else { :second_finger })
       timeline.enter(entry)
     }
   }
@@ -424,16 +404,16 @@ test "a slide is one step if its finger lifts and none if it's cancelled, whatev
 test "a touch on a slider that becomes a scroll leaves on the screen what's saved" {
   set_time_limit(5m)
   (slid, is_cancelled) = (each(Slid.all), each(false, true))
-  tab = touch_screen()
-  box = tab.bounding_box(slid.label)
-  (x, y) = (thumb_center(tab, slid.label).round(), (box.y + box.height / 2.0).round())
-  tab.finger_down(css(".page"), x, y)
-  tab.finger_move(css(".page"), x + each(0.0, 2.0 * slid.pixels), y - 120.0)
+  tab = open_window(:finger)
+  center = thumb_center(tab, slid.label)
+  start = Point { x: center.x.round(), y: center.y.round() }
+  grab(tab, start, :finger)
+  move_to(tab, start.moved(each(0.0, 2.0 * slid.pixels), up: 120.0), :finger)
   var timeline = Timeline {}
   if is_cancelled {
     tab.cancel_touch()
   } else {
-    tab.finger_up()
+    let_go(tab, :finger)
     timeline.add(saved(tab))
   }
 
