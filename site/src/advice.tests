@@ -1,18 +1,18 @@
 import test_tabs { css, open_tab }
-import ./helpers { backtest_a, backtest_w, fill_in, paste }
+import ./helpers { fill_in, paste, ten_bands, three_bands, zones }
 
 with test_tabs
 
 test "taking the advice gives the cost and the workload that it promised" {
   tab = open_tab("/")
-  zones: List<Text> = ["Accept 0–52", "Review 53–70", "Decline 71–99"]
-  expect tab.texts(css("#advice li")) == zones
+  advised: List<Text> = ["Accept 0–52", "Review 53–70", "Decline 71–99"]
+  expect tab.texts(css("#advice li")) == advised
   expect tab.has_text(
     css("#comparison"),
     "$467,200 a month, with 4,796 reviews. That's $250,475 less",
   )
   tab.click("Use these cutoffs")
-  expect tab.texts(css(".zone-label")) == zones
+  expect zones(tab) == advised.join(", ")
   expect tab.texts(css(".amount"))[2..] == ["4,796", "$467,200"]
   expect tab.is_disabled("Use these cutoffs")
 }
@@ -89,7 +89,7 @@ fn assuming(bands: Str) -> List<Text> {
 test "the advice names just the bands that it splits" {
   tab = open_tab("/")
   expect tab.count(css("#split-bands")) == 0
-  paste(tab, backtest_a)
+  paste(tab, ten_bands)
   expect tab.texts(css("#split-bands")) == assuming("bands 50–59 and 90–99")
 
   // It's now to review 50–84, and then 70–99.
@@ -129,7 +129,7 @@ test "with one fraud or none, the advice is as it was but says that it's rough" 
 
 test "the advice is rough with 49 frauds and not with 50, for drawn curves or a back-test" {
   tab = open_tab("/")
-  if each(false, true) { paste(tab, backtest_w) }
+  if each(false, true) { paste(tab, three_bands) }
   fill_in(tab, "Applications a month", "4949")
   expect tab.texts(css("#few-frauds")) == rough("49 frauds")
   fill_in(tab, "Applications a month", "4950")

@@ -1,5 +1,5 @@
 import test_tabs { BrowserTab, css, open_tab }
-import ./helpers { fill_in }
+import ./helpers { cost, fill_in }
 
 with test_tabs
 
@@ -57,14 +57,14 @@ test "each price and the staff's size go where they belong" {
   fill_in(tab, "A review", "3")
   fill_in(tab, "Reviewers", "20")
   fill_in(tab, "Monthly cases each", "350")
-  expect tab.texts(css("#cost .amount")) == ["$202,879"]
+  expect cost(tab) == "$202,879"
   expect tab.is_visible("That's 7,000 reviews a month.")
 }
 
 test "a cost may have a dollar sign and commas" {
   tab = open_tab("/")
   fill_in(tab, "A missed fraud", "$3,000")
-  expect tab.texts(css("#cost .amount")) == ["$774,675"]
+  expect cost(tab) == "$774,675"
   expect tab.value("A missed fraud") == "3000"
 }
 
@@ -73,7 +73,7 @@ test "a cost with cents is refused, since whole dollars are needed" {
   label = each("A missed fraud", "A lost customer", "A review")
   fill_in(tab, label, "12.50")
   expect tab.is_visible("{label}: enter whole dollars, from 0 to 1,000,000.")
-  expect tab.texts(css("#cost .amount")) == ["$717,675"] and tab.is_disabled("Undo")
+  expect cost(tab) == "$717,675" and tab.is_disabled("Undo")
 }
 
 test "an entry that makes no sense changes nothing" {

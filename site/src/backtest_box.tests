@@ -1,13 +1,13 @@
-// These figures are the ticket's.
+// The figures here were worked out apart from the page's code, from each back-test's bands.
 import test_tabs { BrowserTab, css, open_tab, role }
-import ./helpers { backtest_a, backtest_w, fill_in, paste, table_rows }
+import ./helpers { accuracy, cost, fill_in, paste, table_rows, ten_bands, three_bands }
 
 with test_tabs
 
-fn expect_a_as_pasted(tab: BrowserTab) {
+fn expect_ten_bands_in_use(tab: BrowserTab) {
   expect tab.texts(css("#in-use b")) == ["101,000 cases", "1.98% fraud"]
   expect tab.value("Fraud rate, %") == "1"
-  expect tab.texts(css(".lead"))[0] == "The score is “92.9% accurate”"
+  expect accuracy(tab) == "92.9%"
   expect table_rows(tab) == [
     "Accept 0–51 95,100 234 95,334 $585,000",
     "Review 52–59 1,600 56 1,656 $41,400",
@@ -24,20 +24,20 @@ fn expect_a_as_pasted(tab: BrowserTab) {
 
 test "a pasted back-test gives the accuracy, the table, the advice and the flags" {
   tab = open_tab("/")
-  paste(tab, backtest_a)
-  expect_a_as_pasted(tab)
+  paste(tab, ten_bands)
+  expect_ten_bands_in_use(tab)
 }
 
 test "one from a spreadsheet is the same, and rarity changes only its counts" {
   tab = open_tab("/")
-  lines = backtest_a.lines().map(line => line.replace(",", "\t"))
+  lines = ten_bands.lines().map(line => line.replace(",", "\t"))
   text = ([lines[0]] + lines[1..].reversed()).join("\r\n") + "\r\n\r\n"
   paste(tab, text.replace("61000", "61,000").replace("17000", "17,000"))
-  expect_a_as_pasted(tab)
+  expect_ten_bands_in_use(tab)
   fill_in(tab, "Fraud rate, %", "0.1")
   tab.type("Review from", "50")
   tab.type("Decline from", "80")
-  expect tab.texts(css(".lead"))[0] == "The score is “92.9% accurate”"
+  expect accuracy(tab) == "92.9%"
   expect table_rows(tab)[..3] == [
     "Accept 0–49 95,561 22 95,583 $55,000",
     "Review 50–79 3,885 29 3,914 $97,850",
@@ -51,20 +51,20 @@ test "a refusal says why, changes nothing and keeps the text" {
   tab = open_tab("/")
   (text, start) = each(
     (
-      backtest_a.replace("30,39,5000,80", "30,39,5000,8.5"),
+      ten_bands.replace("30,39,5000,80", "30,39,5000,8.5"),
       "Line 5: the fraud count must be a whole number",
     ),
-    (backtest_a.replace("61000", "61,000"), "Line 2: a band has 4 fields, not 5"),
-    (backtest_a.replace("40,49,3200,100\n", ""), "The score 40 is missing."),
-    (backtest_a.replace("50,59", "50,60"), "The score 60 is covered twice."),
+    (ten_bands.replace("61000", "61,000"), "Line 2: a band has 4 fields, not 5"),
+    (ten_bands.replace("40,49,3200,100\n", ""), "The score 40 is missing."),
+    (ten_bands.replace("50,59", "50,60"), "The score 60 is covered twice."),
     ("0,100,5,5", "Line 1: the highest score must be a whole number from 0 to 99."),
     ("0,99,500,0", "There are no frauds."),
   )
   paste(tab, text)
   expect tab.texts(role(:alert))[0].starts_with(start)
   expect tab.value("Back-test") == text
-  expect tab.texts(css("#cost .amount")) == ["$717,675"] and tab.is_disabled("Undo")
-  paste(tab, backtest_a)
+  expect cost(tab) == "$717,675" and tab.is_disabled("Undo")
+  paste(tab, ten_bands)
   expect tab.count(role(:alert)) == 0
 }
 
@@ -72,38 +72,38 @@ test "a reload keeps the back-test and the humps behind it" {
   tab = open_tab("/")
   tab.type("Fraud in disguise", "25")
   drawn = table_rows(tab)
-  paste(tab, backtest_a)
+  paste(tab, ten_bands)
   tab.reload()
-  expect_a_as_pasted(tab)
-  expect tab.value("Back-test") == backtest_a
+  expect_ten_bands_in_use(tab)
+  expect tab.value("Back-test") == ten_bands
   tab.click("Back to drawn curves")
   expect tab.value("Fraud in disguise") == "25" and table_rows(tab) == drawn
   tab.click("Undo")
-  expect_a_as_pasted(tab)
+  expect_ten_bands_in_use(tab)
 }
 
 test "the box offers the back-test in use, and another replaces it in one step" {
   tab = open_tab("/")
-  paste(tab, backtest_a)
+  paste(tab, ten_bands)
   paste(tab, "50\t99\t1\t1,000\n0\t49\t9\t0")
   expect tab.value("Back-test") == "From,To,Honest,Fraud\n0,49,9,0\n50,99,1,1000"
   expect table_rows(tab)[0] == "Accept 0–51 89,496 40 89,536 $100,000"
   tab.click("Undo")
-  expect tab.value("Back-test") == backtest_a
+  expect tab.value("Back-test") == ten_bands
 
   // Neither a refusal nor another entry takes away what's being edited.
   paste(tab, "0,99")
   fill_in(tab, "Reviewers", "3")
   tab.click("Undo")
   expect tab.value("Back-test") == "0,99"
-  expect_a_as_pasted(tab)
+  expect_ten_bands_in_use(tab)
   tab.click("Undo")
-  expect tab.texts(css("#cost .amount")) == ["$717,675"] and tab.is_disabled("Undo")
+  expect cost(tab) == "$717,675" and tab.is_disabled("Undo")
 }
 
 test "at its own rate and size, the table has its very counts" {
   tab = open_tab("/")
-  paste(tab, backtest_a)
+  paste(tab, ten_bands)
   expect tab.count(css("#no-rate")) == 0
   tab.click("Use its rate")
   expect tab.value("Fraud rate, %") == "1.98" and tab.value("Applications a month") == "100000"
@@ -139,14 +139,14 @@ test "a perfect score costs nothing, at the most applications and the rarest fra
     "Decline 60–99 0 1,000 1,000 $0",
     "All 0–99 9,999,000 1,000 10,000,000 $0",
   ]
-  expect tab.texts(css(".lead"))[0] == "The score is “100% accurate”"
+  expect accuracy(tab) == "100%"
   expect tab.count(css("#warnings li, .mark")) == 0
 }
 
 test "the same cases are less accurate in wide bands" {
   tab = open_tab("/")
-  for (text, accuracy) in [(backtest_a, "92.9%"), (backtest_w, "89.6%")] {
+  for (text, shown) in [(ten_bands, "92.9%"), (three_bands, "89.6%")] {
     paste(tab, text)
-    expect tab.texts(css(".lead"))[0] == "The score is “{accuracy} accurate”"
+    expect accuracy(tab) == shown
   }
 }

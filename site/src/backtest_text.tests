@@ -1,4 +1,4 @@
-import ./helpers { Sketch, backtest_a, band }
+import ./helpers { Sketch, band, ten_bands }
 
 fn refusal_of(text: Str) -> Text {
   _ = read(text) catch refusal { return refusal.sentence() }
@@ -6,10 +6,10 @@ fn refusal_of(text: Str) -> Text {
 }
 
 test "each field of a line goes where it belongs" {
-  bands = read(backtest_a).bands
+  bands = read(ten_bands).bands
   expect bands.size == 10 and bands[0] == band(0, 9, 61_000, 120)
   expect bands[9] == band(90, 99, 120, 600)
-  expect write(read(backtest_a)) == backtest_a
+  expect write(read(ten_bands)) == ten_bands
 }
 
 test "a heading can't change the columns' order" {

@@ -1,6 +1,6 @@
 import test_tabs { BrowserTab, css, open_tab }
 import ./gestures { drag, grab, let_go, middle, move_to, on_plot, open_window, thumb_center }
-import ./helpers { backtest_a, fill_in, opening_zones, table_rows, zones }
+import ./helpers { fill_in, hump, opening_zones, table_rows, ten_bands, zones }
 
 with test_tabs
 
@@ -70,8 +70,8 @@ test "a peak follows the pointer, and narrows as it rises" {
   grab(tab, on_plot(tab, 66.5, 30.6))
   move_to(tab, on_plot(tab, 72.5, 16.7))
   let_go(tab)
-  expect tab.attribute("Fraud main peak", "aria-valuetext") == "Score 72, spread 10.0"
-  expect tab.attribute("Honest main peak", "aria-valuetext") == "Score 32, spread 12.0"
+  expect hump(tab, "Fraud main peak") == "Score 72, spread 10.0"
+  expect hump(tab, "Honest main peak") == "Score 32, spread 12.0"
 }
 
 test "a curve can be dragged by its body, and a mere click changes nothing" {
@@ -82,16 +82,16 @@ test "a curve can be dragged by its body, and a mere click changes nothing" {
   grab(tab, on_plot(tab, 25.0, 80.0))
   move_to(tab, on_plot(tab, 35.0, 80.0))
   let_go(tab)
-  expect tab.attribute("Honest main peak", "aria-valuetext") == "Score 42, spread 12.0"
+  expect hump(tab, "Honest main peak") == "Score 42, spread 12.0"
 }
 
 test "the keyboard moves a peak, and undoes that" {
   tab = open_tab("/")
   tab.press_in("Honest main peak", "left")
   tab.press_in("Honest main peak", "up")
-  expect tab.attribute("Honest main peak", "aria-valuetext") == "Score 31, spread 11.5"
+  expect hump(tab, "Honest main peak") == "Score 31, spread 11.5"
   tab.press("ctrl+z")
-  expect tab.attribute("Honest main peak", "aria-valuetext") == "Score 31, spread 12.0"
+  expect hump(tab, "Honest main peak") == "Score 31, spread 12.0"
 }
 
 test "with Shift, a key changes a spread by a tenth" {
@@ -111,8 +111,6 @@ test "the keys reach any spread that a drag can" {
 
   expect hump(tab, "Fraud main peak") == "Score 66, spread {wanted / 10}.{wanted % 10}"
 }
-
-fn hump(tab: BrowserTab, label: Str) -> Text { tab.attribute(label, "aria-valuetext") else "" }
 
 fn advice(tab: BrowserTab) -> List<Text> { tab.texts(css("#advice li, #comparison, #staffing")) }
 
@@ -365,7 +363,7 @@ test "a finger that brushes the chart and scrolls doesn't drop the mouse's drag"
 test "a paste in the middle of a drag drops a peak, but not a cutoff" {
   tab = open_window(height: 2100)
   gesture = each(Gesture.fraud_peak, Gesture.review_line)
-  tab.type("Back-test", backtest_a)
+  tab.type("Back-test", ten_bands)
   grab(tab, on_plot(tab, gesture.start_x, gesture.start_y))
   move_to(tab, on_plot(tab, gesture.end_x, gesture.start_y))
   tab.press_in("Use this back-test", "enter")
@@ -379,5 +377,5 @@ test "a paste in the middle of a drag drops a peak, but not a cutoff" {
   tab.click("Back to drawn curves")
   review_from = if gesture == :fraud_peak { 52 } else { 45 }
   expect zones(tab) == "Accept 0–{review_from - 1}, Review {review_from}–79, Decline 80–99"
-  expect tab.attribute("Fraud main peak", "aria-valuetext") == "Score 66, spread 12.0"
+  expect hump(tab, "Fraud main peak") == "Score 66, spread 12.0"
 }

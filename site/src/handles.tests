@@ -3,7 +3,7 @@ import json
 import random
 import test_tabs { BrowserTab, css }
 import ./gestures { Point, Pointer, drag, middle, open_window }
-import ./helpers { cost, opening_zones, saved, zones }
+import ./helpers { accuracy, cost, hump, opening_zones, saved, zones }
 import ./stories
 
 with test_tabs
@@ -41,7 +41,7 @@ test "the decline grip comes back from beside a tall peak" {
   expect cost(tab) == "$437,900"
   drag_grip(tab, "decline", -4, pointer)
   expect zones(tab) == opening_zones and cost(tab) == "$615,275"
-  expect tab.texts(css(".lead"))[0] == "The score is “98.5% accurate”"
+  expect accuracy(tab) == "98.5%"
   expect tab.texts(css("#comparison b")) == ["$373,575"]
 }
 
@@ -51,9 +51,9 @@ test "a ring that covers part of a grip takes its peak" {
   narrow_the_fraud_curve(tab)
   tab.type("Decline from", "64")
   drag(tab, middle(tab, "Fraud main peak"), 4.0, pointer: pointer)
-  expect tab.attribute("Fraud main peak", "aria-valuenow") == "70"
+  expect hump(tab, "Fraud main peak") == "Score 70, spread 10.0"
   expect zones(tab) == "Accept 0–51, Review 52–63, Decline 64–99" and cost(tab) == "$332,850"
-  expect tab.texts(css(".lead"))[0] == "The score is “99.2% accurate”"
+  expect accuracy(tab) == "99.2%"
 }
 
 // Both cutoffs and up to four peaks, all within a few scores of one place. The tallest peak is

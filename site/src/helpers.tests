@@ -23,7 +23,8 @@ pub fn small_town() -> Population {
 
 pub const town_prices = Prices { missed_fraud: 1000, lost_customer: 100, review: 10 }
 
-pub const backtest_a = """
+// README.md's "92.9% accurate" back-test.
+pub const ten_bands = """
   From,To,Honest,Fraud
   0,9,61000,120
   10,19,17000,80
@@ -37,8 +38,8 @@ pub const backtest_a = """
   90,99,120,600
   """
 
-// A's cases, in three wide bands.
-pub const backtest_w = "0,39,91500,340\n40,69,6400,420\n70,99,1100,1240"
+// The same cases, in wide bands.
+pub const three_bands = "0,39,91500,340\n40,69,6400,420\n70,99,1100,1240"
 
 pub fn band(lowest: Int, highest: Int, honest: Cases, fraud: Cases) -> Band {
   Band { span: Span { low: lowest, high: highest + 1 }, honest, fraud }
@@ -84,6 +85,13 @@ pub fn zones(tab: BrowserTab) -> Text { tab.texts(css(".zone-label")).join(", ")
 pub const opening_zones = "Accept 0–51, Review 52–59, Decline 60–99"
 
 pub fn cost(tab: BrowserTab) -> Text { tab.texts(css("#cost .amount")).join(" ") }
+
+pub fn accuracy(tab: BrowserTab) -> Text {
+  lead = tab.texts(css(".lead"))[0]
+  lead.strip_prefix("The score is “")?.strip_suffix(" accurate”") else panic("it says: {lead}")
+}
+
+pub fn hump(tab: BrowserTab, peak: Str) -> Text { tab.attribute(peak, "aria-valuetext") else "" }
 
 // The scenario that a reload would give.
 pub fn saved(tab: BrowserTab) -> Scenario {

@@ -1,5 +1,5 @@
 import test_tabs { BrowserTab, css, open_tab }
-import ./helpers { backtest_a, backtest_w, cost, fill_in, paste, table_rows }
+import ./helpers { cost, fill_in, paste, table_rows, ten_bands, three_bands }
 
 with test_tabs
 
@@ -98,7 +98,7 @@ test "the switch changes only the table and its note, and switching back gives t
   expect tab.has_text(css("#outcomes .hint"), "rounded")
   expect tab.has_text(css("#outcomes .hint"), "a 0 may hide a rare case")
   expect tab.texts(the_rest) == others and tab.is_disabled("Undo")
-  expect tab.texts(css("#cost .amount")) == ["$717,675"]
+  expect cost(tab) == "$717,675"
   expect tab.has_text(css("#comparison"), "$467,200 a month")
 
   tab.click("A month")
@@ -154,7 +154,7 @@ test "per 1,000, an empty range has nobody" {
 
 test "per 1,000, the table follows a back-test and its rate" {
   tab = tab_per_thousand()
-  paste(tab, backtest_a)
+  paste(tab, ten_bands)
   expect table_rows(tab) == [
     "Accept 0–51 951 2 953 $5,850",
     "Review 52–59 16 1 17 $414",
@@ -212,7 +212,7 @@ fn assuming(bands: Str) -> List<Text> {
 test "the table names the bands that our own cutoffs split, for a month or per 1,000" {
   tab = open_tab("/")
   tab.click(each("A month", "Per 1,000 applications"))
-  paste(tab, backtest_w)
+  paste(tab, three_bands)
   fill_in(tab, "Reviewers", "100")
   expect cost(tab) == "$1,648,975" and caution(tab) == assuming("band 40–69")
   expect tab.texts(css("#advice li"))[1] == "Review 40–99" and tab.count(css("#split-bands")) == 0

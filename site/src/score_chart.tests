@@ -1,6 +1,6 @@
 import test_tabs { css, open_tab }
 import ./gestures { grab, let_go, move_to, thumb_center }
-import ./helpers { backtest_a, fill_in, paste }
+import ./helpers { fill_in, paste, ten_bands, zones }
 
 with test_tabs
 
@@ -9,7 +9,7 @@ test "the slider moves the zones and their labels" {
   expect tab.value("Review from") == "52" and tab.value("Decline from") == "60"
   tab.type("Decline from", "80")
   tab.type("Review from", "45")
-  expect tab.texts(css(".zone-label")) == ["Accept 0–44", "Review 45–79", "Decline 80–99"]
+  expect zones(tab) == "Accept 0–44, Review 45–79, Decline 80–99"
   expect tab.attribute(css(".zone.review"), "x") == "45"
   expect tab.attribute(css(".zone.review"), "width") == "35"
 }
@@ -41,7 +41,7 @@ test "a back-test is drawn as steps, which rarity doesn't change" {
 test "the humps can't be changed while a back-test is in use, and the hint says why" {
   tab = open_tab("/")
   for is_in_use in [true, false] {
-    if is_in_use { paste(tab, backtest_a) } else { tab.click("Back to drawn curves") }
+    if is_in_use { paste(tab, ten_bands) } else { tab.click("Back to drawn curves") }
     expect tab.count(css(".peak, .part")) == if is_in_use { 0 } else { 4 }
     expect tab.is_disabled("Unusual honest people") == is_in_use
     expect tab.is_disabled("Fraud in disguise") == is_in_use
@@ -63,7 +63,7 @@ test "the recommended cutoffs are marked beside ours, and follow the advice" {
 test "an advised cutoff of 100 is marked none, and stays inside the panel" {
   tab = open_tab("/")
   tab.resize(each(320, 1280), 720)
-  paste(tab, backtest_a)
+  paste(tab, ten_bands)
   fill_in(tab, "Fraud rate, %", "0.1")
   expect tab.texts(css("#advice li b")) == ["0–69", "70–99", "none"]
   expect tab.texts(css(".advised")) == ["70", "none"]

@@ -7,7 +7,7 @@ import ./entry { Entry }
 import ./gestures {
   Point, Pointer, drag, grab, let_go, middle, move_to, open_window, start_slide, thumb_center,
 }
-import ./helpers { Sketch, backtest_a, cost, fill_in, opening_zones, paste, saved, zones }
+import ./helpers { Sketch, cost, fill_in, hump, opening_zones, paste, saved, ten_bands, zones }
 import ./outcome_rows { outcome_rows, rows_per_thousand }
 import ./wording
 import ./rarity
@@ -109,7 +109,7 @@ fn step_in_both(tab: BrowserTab, edit timeline: Timeline, step: Step) {
   match step {
     :enter(entry) => enter_in_both(tab, edit next, entry)
     :paste(sketch) => enter_in_both(tab, edit next, :backtest(Backtest.of(sketch.bands())))
-    :refused_paste => paste(tab, "{backtest_a}\n99,99,1,1")
+    :refused_paste => paste(tab, "{ten_bands}\n99,99,1,1")
     :switch => {
       tab.click(if timeline.is_per_thousand { "A month" } else { "Per 1,000 applications" })
       timeline.is_per_thousand = not timeline.is_per_thousand
@@ -209,7 +209,7 @@ test "a reload keeps the committee's scenario" {
   tab.press_in("Fraud main peak", "left")
   fill_in(tab, "Fraud rate, %", "0.37")
   tab.reload()
-  expect tab.attribute("Fraud main peak", "aria-valuenow") == "65"
+  expect hump(tab, "Fraud main peak") == "Score 65, spread 12.0"
   expect tab.value("Fraud rate, %") == "0.37"
 }
 
@@ -371,9 +371,9 @@ test "a slide is one step if its finger lifts and none if it's cancelled, whatev
     :nothing => {}
     :field => step_in_both(tab, edit timeline, :enter(:reviewers(3)))
     :paste => {
-      tab.type("Back-test", backtest_a)
+      tab.type("Back-test", ten_bands)
       tab.press_in("Use this back-test", "enter")
-      timeline.enter(:backtest(backtest_text.read(backtest_a)))
+      timeline.enter(:backtest(backtest_text.read(ten_bands)))
     }
     :drag => {
       drag(tab, middle(tab, "Honest main peak"), 4.0, pointer: :second_finger)

@@ -1,5 +1,5 @@
 import test_tabs { css, open_tab }
-import ./helpers { backtest_a, fill_in, paste }
+import ./helpers { accuracy, fill_in, paste, ten_bands }
 import ./rarity
 import ./shape { SecondPercent }
 
@@ -122,10 +122,10 @@ test "a mark shows its sign and its title whole, or not at all" {
 test "a back-test's flags keep to its bands, and say how many of its frauds they rest on" {
   tab = open_tab("/")
   expect tab.count(css(".evidence")) == 0
-  paste(tab, backtest_a)
+  paste(tab, ten_bands)
   expect tab.texts(css(".evidence")) == ["This range holds 1,060 of the back-test's own frauds."]
   paste(tab, "0,19,6000,40\n20,59,3000,4\n60,84,900,56\n85,99,100,100")
-  expect tab.texts(css(".lead"))[0] == "The score is “83.7% accurate”"
+  expect accuracy(tab) == "83.7%"
   expect tab.texts(css("#warnings h3")) == ["Runs backwards: 0–59", "Mostly honest: 60–99"]
   expect tab.texts(css("#warnings b"))
     == ["0.3% at 0–19", "0.1% at 20–59", "9,900 of 10,680", "92.7%"]
