@@ -1,4 +1,3 @@
-// The figures here were worked out apart from the page's code, from each back-test's bands.
 import test_tabs { BrowserTab, css, open_tab, role }
 import ./helpers { accuracy, cost, fill_in, paste, table_rows, ten_bands, three_bands }
 

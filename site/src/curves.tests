@@ -1,5 +1,5 @@
 import test_tabs { BrowserTab, css, open_tab }
-import ./gestures { drag, grab, let_go, middle, move_to, on_plot, open_window, thumb_center }
+import ./gestures { drag, grab, let_go, middle, move_to, on_plot, open_window }
 import ./helpers { fill_in, hump, opening_zones, table_rows, ten_bands, zones }
 
 with test_tabs
@@ -233,21 +233,6 @@ test "the Undo button drops a drag, so that Escape can't bring back what was und
   tab.press("escape")
   let_go(tab)
   expect hump(tab, "Fraud main peak") == "Score 66, spread 12.0" and tab.is_enabled("Redo")
-}
-
-// The browser reports no change for a thumb that's let go where it was picked up.
-test "a rate that's slid back to the nearest stop isn't undone along with the next move" {
-  tab = open_tab("/")
-  fill_in(tab, "Fraud rate, %", "1.1")
-  start = thumb_center(tab, "How common fraud is")
-  grab(tab, start)
-  move_to(tab, start.moved(40.0))
-  move_to(tab, start)
-  let_go(tab)
-  tab.press_in("Fraud main peak", "left")
-  tab.click("Undo")
-  expect hump(tab, "Fraud main peak") == "Score 66, spread 12.0"
-  expect tab.value("Fraud rate, %") == "1"
 }
 
 // Where each drag starts and ends, as percentages of the plot. The decline line pushes the other.

@@ -1,3 +1,5 @@
+// Sample data for the tests, and ways to fill in and read the page. The figures that the page tests
+// expect were worked out separately, from the formula for a bell curve or from a back-test's bands.
 import json
 import test_tabs { BrowserTab, css }
 import ./backtest { Backtest, Band, Cases }

@@ -3,6 +3,18 @@ import ./helpers { cost, fill_in, paste, table_rows, ten_bands, three_bands }
 
 with test_tabs
 
+test "the outcome table has every application" {
+  tab = open_tab("/")
+  expect tab.texts(css("#outcomes th"))
+    == ["Decision", "Scores", "Honest", "Fraud", "Total", "Cost"]
+  expect table_rows(tab) == [
+    "Accept 0–51 93,831 114 93,945 $285,000",
+    "Review 52–59 4,082 181 4,263 $106,575",
+    "Decline 60–99 1,087 705 1,792 $326,100",
+    "All 0–99 99,000 1,000 100,000 $717,675",
+  ]
+}
+
 test "the rows add up with second humps, an awkward rate and other cutoffs" {
   tab = open_tab("/")
   tab.type("Unusual honest people", "6")
