@@ -1,5 +1,6 @@
 import test_tabs { css, open_tab }
-import ./helpers { fill_in, paste, ten_bands, three_bands, zones }
+import ./gestures { open_window }
+import ./helpers { cost, fill_in, paste, ten_bands, three_bands, zones }
 
 with test_tabs
 
@@ -134,4 +135,17 @@ test "the advice is rough with 49 frauds and not with 50, for drawn curves or a 
   expect tab.texts(css("#few-frauds")) == rough("49 frauds")
   fill_in(tab, "Applications a month", "4950")
   expect tab.count(css("#few-frauds")) == 0
+}
+
+test "with few frauds and a split band, the advice has both cautions, in that order" {
+  tab = open_window()
+  paste(tab, three_bands)
+  fill_in(tab, "Applications a month", "4000")
+  tab.type("Review from", "20")
+  tab.type("Decline from", "80")
+  expect cost(tab) == "$69,225"
+  expect tab.has_text(css("#own-split-bands"), "split the back-test's bands 0–39 and 70–99,")
+  expect tab.texts(css("#advice li"))[1] == "Review 42–99"
+  expect tab.has_text(css("#comparison"), "$25,400 a month, with 316 reviews.")
+  expect tab.texts(css("#few-frauds, #split-bands")) == rough("40 frauds") + assuming("band 40–69")
 }

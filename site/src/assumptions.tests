@@ -1,4 +1,5 @@
 import test_tabs { BrowserTab, css, open_tab }
+import ./gestures { open_window }
 import ./helpers { cost, fill_in }
 
 with test_tabs
@@ -81,6 +82,27 @@ test "an entry that makes no sense changes nothing" {
   label = each("Fraud rate, %", "Applications a month", "Reviewers", "A review")
   fill_in(tab, label, each("", "lots", "-1", "99999999999"))
   expect tab.is_disabled("Undo") and totals(tab) == "99,000 1,000 100,000"
+}
+
+test "a number just past a field's limit is refused, and the largest staff is taken" {
+  tab = open_window()
+  for (label, typed) in [
+    ("Reviewers", "10001"),
+    ("Monthly cases each", "0"),
+    ("Monthly cases each", "100001"),
+    ("Applications a month", "0"),
+    ("Applications a month", "10000001"),
+  ] {
+    fill_in(tab, label, typed)
+    expect tab.is_visible("{label}: This isn't valid.")
+    expect cost(tab) == "$717,675" and tab.is_disabled("Undo")
+  }
+
+  fill_in(tab, "Reviewers", "10000")
+  fill_in(tab, "Monthly cases each", "100000")
+  expect tab.is_visible("That's 1,000,000,000 reviews a month.")
+  expect tab.texts(css("#advice li"))[1] == "Review 50–78"
+  expect tab.has_text(css("#comparison"), "$412,700 a month, with 7,948 reviews.")
 }
 
 test "a second hump gets a peak of its own" {

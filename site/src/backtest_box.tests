@@ -1,5 +1,6 @@
 import test_tabs { BrowserTab, css, open_tab, role }
-import ./helpers { accuracy, cost, fill_in, paste, table_rows, ten_bands, three_bands }
+import ./gestures { open_window }
+import ./helpers { accuracy, cost, fill_in, paste, table_rows, ten_bands, three_bands, two_bands }
 
 with test_tabs
 
@@ -147,5 +148,17 @@ test "the same cases are less accurate in wide bands" {
   for (text, shown) in [(ten_bands, "92.9%"), (three_bands, "89.6%")] {
     paste(tab, text)
     expect accuracy(tab) == shown
+  }
+}
+
+test "README.md's sample gives its figures, and both cautions name its upper band" {
+  tab = open_window()
+  paste(tab, two_bands)
+  expect tab.texts(css("#in-use b")) == ["10,000 cases", "2% fraud"]
+  expect accuracy(tab) == "90.9%" and cost(tab) == "$2,315,425"
+  expect tab.texts(css("#advice li")) == ["Accept 0–73", "Review 74–99", "Decline none"]
+  expect tab.has_text(css("#comparison"), "$1,446,750 a month, with 4,670 reviews.")
+  for caution in ["#own-split-bands", "#split-bands"] {
+    expect tab.has_text(css(caution), "split the back-test's band 50–99,")
   }
 }

@@ -1,6 +1,6 @@
 import test_tabs { BrowserTab, css, open_tab }
 import ./gestures { drag, grab, let_go, middle, move_to, on_plot, open_window }
-import ./helpers { fill_in, hump, opening_zones, table_rows, ten_bands, zones }
+import ./helpers { accuracy, cost, fill_in, hump, opening_zones, table_rows, ten_bands, zones }
 
 with test_tabs
 
@@ -110,6 +110,29 @@ test "the keys reach any spread that a drag can" {
   }
 
   expect hump(tab, "Fraud main peak") == "Score 66, spread {wanted / 10}.{wanted % 10}"
+}
+
+test "near the end of the scale a drag widens a curve, and the keys don't" {
+  dragged = open_window()
+  drag(dragged, middle(dragged, "Honest main peak"), -20.0)
+  expect hump(dragged, "Honest main peak") == "Score 12, spread 15.0"
+  expect accuracy(dragged) == "99.7%" and cost(dragged) == "$328,750"
+  dragged.close()
+
+  keyed = open_window()
+  for _ in 0..20 { keyed.press_in("Honest main peak", "left") }
+  expect hump(keyed, "Honest main peak") == "Score 12, spread 12.0"
+  expect accuracy(keyed) == "99.9%" and cost(keyed) == "$292,075"
+}
+
+test "the keys stop at the narrowest spread, and a press that changes nothing is no step" {
+  tab = open_window()
+  for _ in 0..25 { tab.press_in("Fraud main peak", "up") }
+  expect hump(tab, "Fraud main peak") == "Score 66, spread 2.0" and cost(tab) == "$428,175"
+  tab.press("ctrl+z")
+  expect hump(tab, "Fraud main peak") == "Score 66, spread 2.5" and cost(tab) == "$428,250"
+  tab.press("ctrl+shift+z")
+  expect hump(tab, "Fraud main peak") == "Score 66, spread 2.0"
 }
 
 fn advice(tab: BrowserTab) -> List<Text> { tab.texts(css("#advice li, #comparison, #staffing")) }

@@ -25,7 +25,9 @@ pub fn small_town() -> Population {
 
 pub const town_prices = Prices { missed_fraud: 1000, lost_customer: 100, review: 10 }
 
-// README.md's "92.9% accurate" back-test.
+// README.md's sample.
+pub const two_bands = "From,To,Honest,Fraud\n0,49,9000,20\n50,99,800,180"
+
 pub const ten_bands = """
   From,To,Honest,Fraud
   0,9,61000,120

@@ -1,4 +1,5 @@
 import test_tabs { BrowserTab, css, open_tab }
+import ./gestures { open_window }
 import ./helpers { cost, fill_in, paste, table_rows, ten_bands, three_bands }
 
 with test_tabs
@@ -150,6 +151,18 @@ test "per 1,000, the warning about the staff is still for the month" {
   fill_in(tab, "Applications a month", "200")
   fill_in(tab, "Monthly cases each", "1")
   expect tab.count(css("#outcomes .alert")) == 0
+}
+
+test "per 1,000, the table follows the advice" {
+  tab = open_window()
+  tab.click("Use these cutoffs")
+  tab.click("Per 1,000 applications")
+  expect table_rows(tab) == [
+    "Accept 0–52 947 1 948 $3,275",
+    "Review 53–70 43 5 48 $1,199",
+    "Decline 71–99 0 4 4 $198",
+    "All 0–99 990 10 1,000 $4,672",
+  ]
 }
 
 test "per 1,000, an empty range has nobody" {

@@ -1,6 +1,7 @@
 import test_tabs { open_tab }
+import ./backtest_text
 import ./entry { with_entry }
-import ./helpers { fill_in, hump }
+import ./helpers { fill_in, hump, saved, two_bands }
 import ./stories
 import ./timeline { Timeline, expect_shown, step_in_both }
 
@@ -25,14 +26,21 @@ test "a new tab starts from the opening scenario, and leaves the first tab's alo
   expect first.value("Reviewers") == "3"
 }
 
-test "a scenario that was saved before there were back-tests still opens" {
+// What earlier pages have saved is spelled out, so that a change to the types can't change it too.
+test "a scenario that an earlier page saved still opens, with a back-test or from before them" {
   tab = open_tab("/")
   honest = `"honest":{"main":{"center":32,"spread":120},"second":{"center":88,"spread":40},"second_percent":0}`
   fraud = `"fraud":{"main":{"center":66,"spread":120},"second":{"center":12,"spread":50},"second_percent":25}`
   rest = `"applications":100000,"fraud_rate":100,"cutoffs":{"review_from":52,"decline_from":60},"prices":{"missed_fraud":2500,"lost_customer":300,"review":25},"reviewers":12,"caseload":400`
-  tab.store(:session, "scenario", "\{{honest},{fraud},{rest}}")
-  tab.reload()
-  expect_shown(tab, Timeline { scenarios: [with_entry(stories.opening, :second_hump(:fraud, 25))] })
+  bands = `,"backtest":{"bands":[{"span":{"low":0,"high":50},"honest":9000,"fraud":20},{"span":{"low":50,"high":100},"honest":800,"fraud":180}]}`
+  drawn = with_entry(stories.opening, :second_hump(:fraud, 25))
+  pasted = with_entry(drawn, :backtest(backtest_text.read(two_bands)))
+  for (ending, expected) in [("", drawn), (bands, pasted)] {
+    tab.store(:session, "scenario", "\{{honest},{fraud},{rest}{ending}}")
+    tab.reload()
+    expect_shown(tab, Timeline { scenarios: [expected] })
+    expect saved(tab) == expected
+  }
 }
 
 test "a saved scenario that's damaged gives way to the opening one" {

@@ -94,6 +94,25 @@ test "a rate that's slid back to the nearest stop isn't undone along with the ne
   expect tab.value("Fraud rate, %") == "1"
 }
 
+test "Escape doesn't drop a slide" {
+  tab = open_window()
+  _ = Slid.rate.hold(tab, :mouse)
+  tab.press("escape")
+  let_go(tab)
+  expect tab.texts(css("#odds")) == ["1 in 10"] and cost(tab) == "$3,276,925"
+}
+
+test "Undo in the middle of a slide finishes it, and then undoes it" {
+  tab = open_window()
+  _ = Slid.rate.hold(tab, :mouse)
+  tab.press("ctrl+z")
+  let_go(tab)
+  expect tab.texts(css("#odds")) == ["1 in 100"] and cost(tab) == "$717,675"
+  expect tab.is_disabled("Undo")
+  tab.click("Redo")
+  expect tab.texts(css("#odds")) == ["1 in 10"]
+}
+
 test "a cancelled slide is dropped, and the same slide counts once the finger lifts" {
   tab = open_window(:finger)
   _ = Slid.rate.hold(tab, :finger)
