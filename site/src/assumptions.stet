@@ -1,9 +1,8 @@
 // The fields for everything that isn't dragged.
 import widgets/toasts
 import ./numerals
-import ./population { Dollars }
+import ./population { Dollars, Group }
 import ./rarity
-import ./scenario { Group }
 import ./session { enter, slide }
 import ./sliding { Sliding }
 import ./wording

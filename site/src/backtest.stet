@@ -1,8 +1,9 @@
 // A real score's record: how many honest and fraudulent cases fell in each band of scores.
 import json { Json }
-import ./cutoffs { Span, cover_the_scores }
 import ./histogram { Amount, Histogram, Score, max_weight, rounded_share, score_count }
-import ./scenario { FraudRate, Group }
+import ./population { Group }
+import ./rarity { FraudRate }
+import ./spans { Span, cover_the_scores }
 
 pub type Cases = Int where 0 <= it <= 100_000_000
 

@@ -1,10 +1,10 @@
 // A back-test as it's pasted, with a line for each band.
 import unicode
 import ./backtest { Backtest, Band, Cases, Flaw }
-import ./cutoffs { Span }
 import ./histogram { Score }
 import ./numerals { read_whole }
-import ./scenario { Group }
+import ./population { Group }
+import ./spans { Span }
 
 pub type Mistake = fields(Int) | lowest_score | highest_score | reversed | count(Group)
 

@@ -5,7 +5,8 @@ import ./cutoffs { Decision }
 import ./handles { Drag, Handle, Spot }
 import ./histogram { score_count }
 import ./plot
-import ./scenario { Group, Scenario }
+import ./population { Group }
+import ./scenario { Scenario }
 import ./session
 import ./shape { Part }
 

@@ -2,8 +2,9 @@
 import ./backtest { Backtest }
 import ./cutoffs { Cutoffs }
 import ./histogram { Cutoff }
-import ./population { Dollars }
-import ./scenario { Applications, Caseload, FraudRate, Group, Reviewers, Scenario }
+import ./population { Dollars, Group }
+import ./rarity { FraudRate }
+import ./scenario { Applications, Caseload, Reviewers, Scenario }
 import ./shape { Hump, Part, SecondPercent }
 
 pub type Entry =

@@ -1,7 +1,8 @@
 // The things on the score chart that can be dragged.
 import ./entry { Entry, with_entry }
 import ./histogram { score_count }
-import ./scenario { Group, Scenario }
+import ./population { Group }
+import ./scenario { Scenario }
 import ./shape { Hump, Part, max_spread, min_spread }
 
 pub type Handle = review_line | decline_line | peak(group: Group, part: Part)

@@ -4,7 +4,7 @@ import random
 import test_tabs { BrowserTab, css }
 import ./gestures { Point, Pointer, drag, middle, open_window }
 import ./helpers { accuracy, cost, hump, opening_zones, saved, zones }
-import ./stories
+import ./scenario { opening }
 
 with test_tabs
 
@@ -59,7 +59,7 @@ test "a ring that covers part of a grip takes its peak" {
 // Both cutoffs and up to four peaks, all within a few scores of one place. The tallest peak is
 // level with the decline grip, and a slight second hump's is over the slider.
 fn crowd(edit dice: random.Rng, place: Int) -> Scenario {
-  var scenario = stories.opening
+  var scenario = opening
   for group in Group.all {
     edit shape = scenario.shape(group)
     shape.main = Hump { center: min(near(edit dice, place), 99), spread: dice.between(85, 115) }

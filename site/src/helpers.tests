@@ -3,10 +3,10 @@
 import json
 import test_tabs { BrowserTab, css }
 import ./backtest { Backtest, Band, Cases }
-import ./cutoffs { Span }
 import ./histogram { Amount, Histogram, Score, score_count }
 import ./population { Population, Prices }
 import ./scenario { Scenario }
+import ./spans { Span }
 
 // A histogram that is empty but for the given scores.
 pub fn histogram_with(amounts: [(Score, Amount)]) -> Histogram {

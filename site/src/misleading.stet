@@ -1,10 +1,10 @@
 // Finds the ranges where a score doesn't mean what it seems to. They're looked for in the smooth
 // weights, so that rounding to whole cases can't invent one, and then confirmed in the counts.
 // The search goes a band at a time, and the two groups' weights may have different totals.
-import ./cutoffs { Span, cover_the_scores }
 import ./histogram { max_weight, score_count }
 import ./population { Population }
 import ./scenario { Scenario }
+import ./spans { Span, cover_the_scores }
 
 pub type Flag =
   // Fraud's curve is the taller one here, and yet most of the applicants are honest.

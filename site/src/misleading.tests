@@ -1,10 +1,9 @@
 import ./backtest { Backtest, Band, total }
-import ./cutoffs { single_scores }
 import ./helpers { Sketch, band, histogram_with, small_town, weights_of }
 import ./histogram { Amount, Cutoff, Score }
-import ./scenario { Scenario }
+import ./scenario { Scenario, opening }
 import ./shape { Hump, Shape }
-import ./stories { opening }
+import ./spans { single_scores }
 
 fn flags_for(people: Population) -> List<Flag> {
   (honest, fraud) = (people.honest.scaled_to(max_weight), people.fraud.scaled_to(max_weight))

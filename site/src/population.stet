@@ -1,7 +1,13 @@
 // A month's applications, and what a pair of cutoffs does to them.
 import json { Json }
-import ./cutoffs { Cutoffs, Decision, Span, decision_for }
+import ./cutoffs { Cutoffs, Decision, decision_for }
 import ./histogram { Amount, Cutoff, Histogram, score_count }
+import ./spans { Span }
+
+pub table Group | label: Str {
+  honest        | "Honest"
+  fraud         | "Fraud"
+}
 
 pub data Population { honest: Histogram, fraud: Histogram }
 

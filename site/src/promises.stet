@@ -7,9 +7,10 @@ import ./cheapest { Desk }
 import ./cutoffs { Cutoffs, Decision }
 import ./histogram { Histogram, has_shape }
 import ./outcome_rows { costs_per_thousand, outcome_rows, people_per_thousand, rows_per_thousand }
-import ./population { cases_given, outcome_counts_each_score }
+import ./population { Group, cases_given, outcome_counts_each_score }
+import ./rarity { FraudRate }
 import ./rounding { miss }
-import ./scenario { FraudRate, Group, Scenario }
+import ./scenario { Scenario }
 
 pub proof fn counts_total_the_applications(scenario: Scenario, cutoffs: Cutoffs) {
   spec outcome = scenario.desk().people.outcome(cutoffs)

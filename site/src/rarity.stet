@@ -1,5 +1,7 @@
-// The ways that the fraud rate is entered and described.
-import ./scenario { FraudRate }
+// The fraud rate, and the ways that it's entered and described.
+
+// Frauds in every 10,000 applications.
+pub type FraudRate = Int where 1 <= it <= 5000
 
 type Percentage = Decimal(2)
 

@@ -2,7 +2,7 @@ import test_tabs { open_tab }
 import ./backtest_text
 import ./entry { with_entry }
 import ./helpers { fill_in, hump, saved, two_bands }
-import ./stories
+import ./scenario { opening }
 import ./timeline { Timeline, expect_shown, step_in_both }
 
 with test_tabs
@@ -33,7 +33,7 @@ test "a scenario that an earlier page saved still opens, with a back-test or fro
   fraud = `"fraud":{"main":{"center":66,"spread":120},"second":{"center":12,"spread":50},"second_percent":25}`
   rest = `"applications":100000,"fraud_rate":100,"cutoffs":{"review_from":52,"decline_from":60},"prices":{"missed_fraud":2500,"lost_customer":300,"review":25},"reviewers":12,"caseload":400`
   bands = `,"backtest":{"bands":[{"span":{"low":0,"high":50},"honest":9000,"fraud":20},{"span":{"low":50,"high":100},"honest":800,"fraud":180}]}`
-  drawn = with_entry(stories.opening, :second_hump(:fraud, 25))
+  drawn = with_entry(opening, :second_hump(:fraud, 25))
   pasted = with_entry(drawn, :backtest(backtest_text.read(two_bands)))
   for (ending, expected) in [("", drawn), (bands, pasted)] {
     tab.store(:session, "scenario", "\{{honest},{fraud},{rest}{ending}}")

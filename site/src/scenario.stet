@@ -2,21 +2,15 @@
 import json { Json }
 import ./backtest { Backtest }
 import ./cheapest { Desk }
-import ./cutoffs { Cutoffs, Span, cover_the_scores, single_scores }
+import ./cutoffs { Cutoffs }
 import ./histogram { Amount, Histogram, rounded_share }
-import ./population { Population, Prices }
-import ./shape { Shape }
-
-pub table Group | label: Str {
-  honest        | "Honest"
-  fraud         | "Fraud"
-}
+import ./population { Group, Population, Prices }
+import ./rarity { FraudRate }
+import ./shape { Hump, Shape }
+import ./spans { Span, cover_the_scores, single_scores }
 
 pub type Applications = Int
   where 1 <= it <= 10_000_000, "Enter a whole number from 1 to 10,000,000."
-
-// Frauds in every 10,000 applications.
-pub type FraudRate = Int where 1 <= it <= 5000
 
 pub type Reviewers = Int where 0 <= it <= 10_000, "Enter a whole number from 0 to 10,000."
 pub type Caseload = Int where 1 <= it <= 100_000, "Enter a whole number from 1 to 100,000."
@@ -36,6 +30,18 @@ pub data Scenario {
 }
 
 Scenario is Json { is_saved = true }
+
+// The page opens with a good score, and one fraud in a hundred.
+pub const opening = Scenario {
+  honest: Shape { main: Hump { center: 32, spread: 120 }, second: Hump { center: 88, spread: 40 } },
+  fraud: Shape { main: Hump { center: 66, spread: 120 }, second: Hump { center: 12, spread: 50 } },
+  applications: 100_000,
+  fraud_rate: 100,
+  cutoffs: Cutoffs { review_from: 52, decline_from: 60 },
+  prices: Prices { missed_fraud: 2500, lost_customer: 300, review: 25 },
+  reviewers: 12,
+  caseload: 400,
+}
 
 pub fn Scenario.shape(self, group: Group) -> edit Shape {
   match group {

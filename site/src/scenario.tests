@@ -2,7 +2,6 @@ import ./cheapest { Quote }
 import ./helpers { Sketch, histogram_with }
 import ./histogram { score_count }
 import ./population { Counts }
-import ./stories { opening }
 
 test "the frauds are the nearest whole number to the rate" {
   expect opening.population().everyone() == Counts { honest: 99_000, fraud: 1000 }

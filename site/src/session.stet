@@ -4,11 +4,10 @@ import ./backtest { Backtest }
 import ./entry { Entry, Thumb, with_entry, with_slides }
 import ./handles { Drag, Spot }
 import ./saving
-import ./scenario { Scenario }
-import ./stories
+import ./scenario { Scenario, opening }
 
 // The scenario as the last finished move left it. Each step of the history is one entry.
-pub var settled = saving.load() else stories.opening
+pub var settled = saving.load() else opening
 var history = History<Scenario>.new()
 pub var is_saved = true
 

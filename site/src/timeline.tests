@@ -6,15 +6,14 @@ import ./cutoffs { Cutoffs, Decision }
 import ./entry { Entry, with_entry }
 import ./helpers { Sketch, fill_in, paste, ten_bands }
 import ./outcome_rows { outcome_rows, rows_per_thousand }
-import ./scenario { Scenario }
-import ./stories
+import ./scenario { Scenario, opening }
 import ./wording
 
 pub type Step = enter(Entry) | paste(Sketch) | refused_paste | undo | redo | reload | switch
 
 // The scenarios so far, of which the page should show the one at `place`.
 pub data Timeline {
-  scenarios: List<Scenario> = [stories.opening],
+  scenarios: List<Scenario> = [opening],
   place: Int = 0,
   is_per_thousand: Bool = false,
 }

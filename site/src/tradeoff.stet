@@ -1,7 +1,7 @@
 // Catches against false alarms. These take the two shapes' weights, so rarity can't affect them.
-import ./cutoffs { Span }
 import ./histogram { Cutoff }
 import ./population { Population }
+import ./spans { Span }
 
 // The share of each group that scores at or above a cutoff.
 pub data Rates { false_alarms: F64, catches: F64 }

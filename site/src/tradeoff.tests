@@ -1,7 +1,7 @@
 import ./backtest { Backtest }
-import ./cutoffs { single_scores }
 import ./helpers { band, histogram_with, small_town, weights_of }
 import ./histogram { max_weight, score_count }
+import ./spans { single_scores }
 import ./wording
 
 expect rates_at(small_town(), 50) == Rates { false_alarms: 0.1, catches: 0.95 }

@@ -1,5 +1,5 @@
 // How numbers are put into words.
-import ./cutoffs { Span }
+import ./spans { Span }
 
 pub fn dollars(amount: Int) -> Text { "${amount.with_commas()}" }
 
