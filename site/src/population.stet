@@ -86,7 +86,7 @@ pub fn Outcome.counts(self, decision: Decision) -> Counts {
   }
 }
 
-pub type Dollars = Int where 0 <= it <= 1_000_000, "Enter whole dollars, from 0 to 1,000,000."
+pub type Dollars = Int where 0 <= it <= 1_000_000
 
 pub data Prices { missed_fraud: Dollars, lost_customer: Dollars, review: Dollars }
 Prices is Json

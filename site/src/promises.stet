@@ -12,6 +12,8 @@ import ./rarity { FraudRate }
 import ./rounding { miss }
 import ./scenario { Scenario }
 
+// The next two proofs are about the table's text, at the cutoffs in use. This one is about the
+// `Outcome` itself, which the four figures and the advice read too, at any pair of cutoffs.
 pub proof fn counts_total_the_applications(scenario: Scenario, cutoffs: Cutoffs) {
   spec outcome = scenario.desk().people.outcome(cutoffs)
   claim outcome.accepted.total() + outcome.reviewed.total() + outcome.declined.total()

@@ -9,11 +9,10 @@ import ./rarity { FraudRate }
 import ./shape { Hump, Shape }
 import ./spans { Span, cover_the_scores, single_scores }
 
-pub type Applications = Int
-  where 1 <= it <= 10_000_000, "Enter a whole number from 1 to 10,000,000."
+pub type Applications = Int where 1 <= it <= 10_000_000
 
-pub type Reviewers = Int where 0 <= it <= 10_000, "Enter a whole number from 0 to 10,000."
-pub type Caseload = Int where 1 <= it <= 100_000, "Enter a whole number from 1 to 100,000."
+pub type Reviewers = Int where 0 <= it <= 10_000
+pub type Caseload = Int where 1 <= it <= 100_000
 
 // The applications and each reviewer's caseload are for one month. A back-test, if there is
 // one, gives both shapes, and the drawn ones are only kept to go back to.
