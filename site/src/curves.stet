@@ -1,7 +1,7 @@
 // The drawing in the score chart, whose curves and cutoffs can be dragged.
 import icons { Icon }
 import page
-import ./cutoffs { Decision }
+import ./cutoffs { Decision, Line }
 import ./handles { Drag, Handle, Spot }
 import ./histogram { score_count }
 import ./plot
@@ -45,8 +45,8 @@ fn spot_under(event: PointerEvent) -> Spot {
 
 // The grips and the rings, as they're drawn from back to front.
 const knobs: List<Handle> = [
-  :review_line,
-  :decline_line,
+  :cutoff(:review),
+  :cutoff(:decline),
   :peak(:honest, :main),
   :peak(:honest, :second),
   :peak(:fraud, :main),
@@ -55,8 +55,7 @@ const knobs: List<Handle> = [
 
 fn knob_id(handle: Handle) -> HtmlName {
   match handle {
-    :review_line => "grip-review"
-    :decline_line => "grip-decline"
+    :cutoff(line) => "grip-{line.name}"
     :peak(group, part) => "ring-{group.name}-{part.name}"
   }
 }
@@ -108,10 +107,8 @@ pub view Curves() {
       for group in Group.all { <Curve group={group}/> }
       <TrueSize/>
     </svg>
-    <AdvisedLine decision={:review}/>
-    <AdvisedLine decision={:decline}/>
-    <CutoffLine handle={:review_line} decision={:review}/>
-    <CutoffLine handle={:decline_line} decision={:decline}/>
+    for line in Line.all { <AdvisedLine line={line}/> }
+    for line in Line.all { <CutoffLine line={line}/> }
     for group in Group.all {
       for part in parts(session.scenario, group) { <Peak group={group} part={part}/> }
     }
@@ -148,15 +145,15 @@ view TrueSize() {
   />
 }
 
-view AdvisedLine(decision: Decision) {
-  live cutoff = session.advised.cutoffs.span(decision).low
+view AdvisedLine(line: Line) {
+  live cutoff = session.advised.cutoffs.at(line)
   live is_past_scores = @cutoff == score_count
   live start = if @is_past_scores { "none" } else { "from {@cutoff}" }
 
   <div
-    class="advised {decision.name}"
+    class="advised {line.name}"
     role="img"
-    aria-label="Recommended: {decision.name} {@start}"
+    aria-label="Recommended: {line.name} {@start}"
     style.left="{@cutoff}%"
   >
     <span>
@@ -166,14 +163,14 @@ view AdvisedLine(decision: Decision) {
 }
 
 // The keyboard moves a cutoff by the slider below the chart.
-view CutoffLine(handle: Handle, decision: Decision) {
+view CutoffLine(line: Line) {
   <div
-    class="cutoff {decision.name}"
-    style.left="{handle.spot(session.scenario).x}%"
-    on.pointerdown={@pressed = handle}
+    class="cutoff {line.name}"
+    style.left="{session.scenario.cutoffs.at(line)}%"
+    on.pointerdown={@pressed = :cutoff(line)}
     on.pointermove={}
   >
-    <span class="grip" id={knob_id(handle)}><Icon name={icons.chevrons_left_right}/></span>
+    <span class="grip" id={knob_id(:cutoff(line))}><Icon name={icons.chevrons_left_right}/></span>
   </div>
 }
 

@@ -9,6 +9,12 @@ pub table Decision | label: Str {
   decline          | "Decline"
 }
 
+// Which of the two cutoffs. Each is named for the decision that starts at it.
+pub table Line | decision: Decision {
+  review       | :review
+  decline      | :decline
+}
+
 // When the two are equal, nobody is reviewed.
 pub data Cutoffs { review_from: Cutoff, decline_from: Cutoff } where review_from <= decline_from
 Cutoffs is Json
@@ -44,11 +50,17 @@ pub fn Cutoffs.split_bands(self, bands: [Span]) -> List<Span> {
   bands.filter(band => band.is_split_by(@review_from) or band.is_split_by(@decline_from))
 }
 
-// A cutoff that's moved past the other one pushes it along.
-pub fn Cutoffs.reviewing_from(self, cutoff: Cutoff) -> Cutoffs {
-  Cutoffs { review_from: cutoff, decline_from: max(cutoff, @decline_from) }
+pub fn Cutoffs.at(self, line: Line) -> Cutoff {
+  match line {
+    :review => @review_from
+    :decline => @decline_from
+  }
 }
 
-pub fn Cutoffs.declining_from(self, cutoff: Cutoff) -> Cutoffs {
-  Cutoffs { review_from: min(cutoff, @review_from), decline_from: cutoff }
+// A cutoff that's moved past the other one pushes it along.
+pub fn Cutoffs.moved(self, line: Line, cutoff: Cutoff) -> Cutoffs {
+  match line {
+    :review => Cutoffs { review_from: cutoff, decline_from: max(cutoff, @decline_from) }
+    :decline => Cutoffs { review_from: min(cutoff, @review_from), decline_from: cutoff }
+  }
 }

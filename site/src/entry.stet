@@ -1,6 +1,6 @@
 // What one move of any control does to the scenario.
 import ./backtest { Backtest }
-import ./cutoffs { Cutoffs }
+import ./cutoffs { Cutoffs, Line }
 import ./histogram { Cutoff }
 import ./population { Dollars, Group }
 import ./rarity { FraudRate }
@@ -16,8 +16,7 @@ pub type Entry =
   | missed_fraud(Dollars)
   | lost_customer(Dollars)
   | review(Dollars)
-  | review_from(Cutoff)
-  | decline_from(Cutoff)
+  | cutoff(Line, Cutoff)
   | cutoffs(Cutoffs)
   | hump(group: Group, part: Part, hump: Hump)
   | backtest(Backtest)
@@ -48,8 +47,7 @@ pub fn with_entry(take scenario: Scenario, entry: Entry) -> Scenario {
     :missed_fraud(price) => scenario.prices.missed_fraud = price
     :lost_customer(price) => scenario.prices.lost_customer = price
     :review(price) => scenario.prices.review = price
-    :review_from(cutoff) => scenario.cutoffs = scenario.cutoffs.reviewing_from(cutoff)
-    :decline_from(cutoff) => scenario.cutoffs = scenario.cutoffs.declining_from(cutoff)
+    :cutoff(line, cutoff) => scenario.cutoffs = scenario.cutoffs.moved(line, cutoff)
     :cutoffs(pair) => scenario.cutoffs = pair
     :hump(group, part, moved) => {
       edit hump = scenario.shape(group).hump(part)
@@ -63,14 +61,13 @@ pub fn with_entry(take scenario: Scenario, entry: Entry) -> Scenario {
 }
 
 // The sliders' thumbs.
-pub type Thumb = rate | review_from | decline_from | second_hump(Group)
+pub type Thumb = rate | cutoff(Line) | second_hump(Group)
 
 // What letting go of a thumb at this value would enter.
 pub fn Thumb.entry(self, value: Int) -> Entry {
   match self {
     :rate => :fraud_rate(value)
-    :review_from => :review_from(value)
-    :decline_from => :decline_from(value)
+    :cutoff(line) => :cutoff(line, value)
     :second_hump(group) => :second_hump(group, value)
   }
 }

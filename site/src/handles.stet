@@ -1,19 +1,19 @@
 // The things on the score chart that can be dragged.
+import ./cutoffs { Line }
 import ./entry { Entry, with_entry }
 import ./histogram { score_count }
 import ./population { Group }
 import ./scenario { Scenario }
 import ./shape { Hump, Part, max_spread, min_spread }
 
-pub type Handle = review_line | decline_line | peak(group: Group, part: Part)
+pub type Handle = cutoff(Line) | peak(group: Group, part: Part)
 
 // `x` runs from 0 to 100, and `height` is a share of a group.
 pub data Spot { x: F64, height: F64 = 0.0 }
 
 pub fn Handle.spot(self, scenario: Scenario) -> Spot {
   match self {
-    :review_line => Spot { x: F64(scenario.cutoffs.review_from) }
-    :decline_line => Spot { x: F64(scenario.cutoffs.decline_from) }
+    :cutoff(line) => Spot { x: F64(scenario.cutoffs.at(line)) }
     :peak(group, part) => {
       shape = scenario.shape(group)
       Spot { x: F64(shape.hump(part).center) + 0.5, height: shape.peak(part) }
@@ -25,9 +25,9 @@ pub fn Handle.spot(self, scenario: Scenario) -> Spot {
 // cutoff, which pushes the other no further than it must.
 spec fn Handle.is_only_change(self, before: Scenario, after: Scenario) -> Bool {
   match self {
-    :review_line => after == Scenario { ..before, cutoffs: after.cutoffs }
+    :cutoff(:review) => after == Scenario { ..before, cutoffs: after.cutoffs }
       and after.cutoffs.decline_from == max(before.cutoffs.decline_from, after.cutoffs.review_from)
-    :decline_line => after == Scenario { ..before, cutoffs: after.cutoffs }
+    :cutoff(:decline) => after == Scenario { ..before, cutoffs: after.cutoffs }
       and after.cutoffs.review_from == min(before.cutoffs.review_from, after.cutoffs.decline_from)
     :peak(moved_group, moved_part) => after
         == Scenario { ..before, honest: after.honest, fraud: after.fraud }
@@ -59,10 +59,8 @@ pub fn Drag.entry(self) -> Entry {
   start = @handle.spot(@before)
   x = start.x + @pointer.x - @pressed_at.x
   height = min(start.height + @pointer.height - @pressed_at.height, @top)
-  cutoff = x.round().to_int_clamped(0, score_count)
   match @handle {
-    :review_line => :review_from(cutoff)
-    :decline_line => :decline_from(cutoff)
+    :cutoff(line) => :cutoff(line, x.round().to_int_clamped(0, score_count))
     :peak(group, part) => {
       var shape = copy @before.shape(group)
       shape.pull(part, x.floor().to_int_clamped(0, score_count - 1), height)

@@ -8,24 +8,26 @@ import ./scenario { opening }
 
 with test_tabs
 
-fn drag_grip(tab: BrowserTab, name: Str, scores: Int, pointer: Pointer = :mouse) {
-  drag(tab, middle(tab, css(".{name} .grip")), F64(scores), pointer: pointer)
+fn grip(tab: BrowserTab, line: Line) -> Point { middle(tab, css(".{line.name} .grip")) }
+
+fn drag_grip(tab: BrowserTab, line: Line, scores: Int, pointer: Pointer = :mouse) {
+  drag(tab, grip(tab, line), F64(scores), pointer: pointer)
 }
 
 test "the review grip comes back from beside the decline cutoff" {
   (pointer, width) = each((Pointer.mouse, 1280), (Pointer.finger, 390))
   scores = each(8, 7)
   tab = open_window(pointer, width)
-  drag_grip(tab, "review", scores, pointer)
+  drag_grip(tab, :review, scores, pointer)
   expect tab.value("Review from") == "{52 + scores}"
-  drag_grip(tab, "review", -scores, pointer)
+  drag_grip(tab, :review, -scores, pointer)
   expect zones(tab) == opening_zones and cost(tab) == "$717,675"
 }
 
 test "the decline grip leaves the review cutoff where they met" {
   tab = open_window()
-  drag_grip(tab, "review", 8)
-  drag_grip(tab, "decline", 10)
+  drag_grip(tab, :review, 8)
+  drag_grip(tab, :decline, 10)
   expect zones(tab) == "Accept 0–59, Review 60–69, Decline 70–99" and cost(tab) == "$796,900"
 }
 
@@ -37,9 +39,9 @@ test "the decline grip comes back from beside a tall peak" {
   pointer = each(Pointer.mouse, Pointer.finger)
   tab = open_window(pointer)
   narrow_the_fraud_curve(tab)
-  drag_grip(tab, "decline", 4, pointer)
+  drag_grip(tab, :decline, 4, pointer)
   expect cost(tab) == "$437,900"
-  drag_grip(tab, "decline", -4, pointer)
+  drag_grip(tab, :decline, -4, pointer)
   expect zones(tab) == opening_zones and cost(tab) == "$615,275"
   expect accuracy(tab) == "98.5%"
   expect tab.texts(css("#comparison b")) == ["$373,575"]
@@ -68,7 +70,7 @@ fn crowd(edit dice: random.Rng, place: Int) -> Scenario {
   }
 
   scenario.cutoffs =
-    scenario.cutoffs.reviewing_from(near(edit dice, place)).declining_from(near(edit dice, place))
+    scenario.cutoffs.moved(:review, near(edit dice, place)).moved(:decline, near(edit dice, place))
   scenario
 }
 
@@ -87,9 +89,8 @@ fn Knob.distance(self, point: Point) -> F64 {
 // From back to front: the grips, and then the rings.
 fn knobs(tab: BrowserTab, scenario: Scenario) -> List<Knob> {
   var all = List<Knob>()
-  for (handle, name) in [(Handle.review_line, "review"), (Handle.decline_line, "decline")] {
-    grip = middle(tab, css(".{name} .grip"))
-    all.push(Knob { handle, middle: grip, width: 30.0, height: 22.0 })
+  for line in Line.all {
+    all.push(Knob { handle: :cutoff(line), middle: grip(tab, line), width: 30.0, height: 22.0 })
   }
 
   for group in Group.all {
@@ -112,8 +113,8 @@ fn expect_taken(tab: BrowserTab, pointer: Pointer, point: Point, taken: Handle, 
   for knob in all {
     was = knob.handle.spot(before).x
     expect knob.handle.spot(after).x == match (taken, knob.handle) {
-      (:review_line, :decline_line) => max(was, goal)
-      (:decline_line, :review_line) => min(was, goal)
+      (:cutoff(:review), :cutoff(:decline)) => max(was, goal)
+      (:cutoff(:decline), :cutoff(:review)) => min(was, goal)
       else => if knob.handle == taken { goal } else { was }
     }
   }

@@ -73,15 +73,15 @@ view CutoffSlider() {
   fn slide_thumb() {
     shown = session.scenario.cutoffs
     if @range.low != shown.review_from {
-      session.slide(:review_from, @range.low)
+      session.slide(:cutoff(:review), @range.low)
     } else if @range.high != shown.decline_from {
-      session.slide(:decline_from, @range.high)
+      session.slide(:cutoff(:decline), @range.high)
     }
 
     show_cutoffs()
   }
 
-  <Sliding thumbs={[:review_from, :decline_from]}>
+  <Sliding thumbs={[:cutoff(:review), :cutoff(:decline)]}>
     <Slider
       class="cutoff-slider"
       aria-label="Cutoffs"

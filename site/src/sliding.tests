@@ -27,8 +27,8 @@ fn Slid.shown(self, tab: BrowserTab) -> Entry {
   value = tab.value(@label).to_int() else panic("it's a number")
   match self {
     :rate => :fraud_rate(rarity.stops[value])
-    :review_from => :review_from(value)
-    :decline_from => :decline_from(value)
+    :review_from => :cutoff(:review, value)
+    :decline_from => :cutoff(:decline, value)
     :honest_hump => :second_hump(:honest, value)
     :fraud_hump => :second_hump(:fraud, value)
   }

@@ -77,11 +77,11 @@ fn enter_in_both(tab: BrowserTab, edit model: Scenario, entry: Entry) {
       fill_in(tab, "A review", "{price}")
       model.prices.review = price
     }
-    :review_from(wanted) => {
+    :cutoff(:review, wanted) => {
       model.cutoffs.review_from = min(wanted, model.cutoffs.decline_from)
       tab.type("Review from", "{model.cutoffs.review_from}")
     }
-    :decline_from(wanted) => {
+    :cutoff(:decline, wanted) => {
       model.cutoffs.decline_from = max(wanted, model.cutoffs.review_from)
       tab.type("Decline from", "{model.cutoffs.decline_from}")
     }

@@ -1,5 +1,5 @@
 // The curve of catches against false alarms, with a dot for each cutoff.
-import ./cutoffs { Decision }
+import ./cutoffs { Line }
 import ./histogram { score_count }
 import ./plot
 import ./population { Population }
@@ -35,8 +35,8 @@ pub view TradeoffChart() {
         <path class="guessing" d="M0,100 L100,0"/>
         <text transform="translate(54 54) rotate(-45)" text-anchor="middle">"a coin toss"</text>
         <path class="line" d={@path}/>
-        <Dot decision={:review} label_drop={5.0}/>
-        <Dot decision={:decline} label_drop={10.5}/>
+        <Dot line={:review} label_drop={5.0}/>
+        <Dot line={:decline} label_drop={10.5}/>
       </svg>
       <div class="along"><span>"0"</span><b>"Honest people flagged"</b><span>"100%"</span></div>
     </div>
@@ -47,22 +47,22 @@ pub view TradeoffChart() {
 }
 
 // The labels hang at different depths, so that they don't collide when the dots do.
-view Dot(decision: Decision, label_drop: F64) {
-  live cutoff = session.scenario.cutoffs.span(decision).low
+view Dot(line: Line, label_drop: F64) {
+  live cutoff = session.scenario.cutoffs.at(line)
   live rates = rates_at(session.weights, @cutoff)
   live is_on_left = @rates.false_alarms < 0.5
 
   <g
-    class={decision.name}
+    class={line.name}
     transform="translate({plot.point(100.0 * @rates.false_alarms, @rates.catches)})"
   >
-    <circle r={if decision == :review { 3.0 } else { 2.3 }}/>
+    <circle r={if line == :review { 3.0 } else { 2.3 }}/>
     <text
       x={if @is_on_left { 4 } else { -4 }}
       y={label_drop}
       text-anchor={if @is_on_left { "start" } else { "end" }}
     >
-      "{decision.label} from {@cutoff}"
+      "{line.decision.label} from {@cutoff}"
     </text>
   </g>
 }
