@@ -7,6 +7,9 @@ import ./session { enter, slide }
 import ./sliding { Sliding }
 import ./wording
 
+// So it's proved that whatever a field or a slider here enters is in its range.
+must only panic explicitly
+
 fn enter_rate(text: Str) {
   if rarity.read_percentage(text) is some(rate) {
     enter(:fraud_rate(rate))
@@ -49,7 +52,7 @@ view Rarity() {
 view RateControls() {
   // The slider and the field change the rate alone.
   claim before enter(entry) { entry is :fraud_rate(_) }
-  claim before slide(thumb, _) { thumb == :rate }
+  claim before slide(latest) { latest is :rate(_) }
   claim session.start_drag never called and session.continue_drag never called
   claim session.drop_drag never called
   claim session.step_back never called and session.step_forward never called
@@ -66,7 +69,7 @@ view RateControls() {
       min="0"
       max={rarity.stops.size - 1}
       value={rarity.nearest_stop(@rate)}
-      on.input={slide(:rate, rarity.stops[value])}
+      on.input={slide(:rate(rarity.stops[value]))}
     />
   </Sliding>
   <label>
@@ -146,7 +149,7 @@ view SecondHump(group: Group, label: Str) {
         max="50"
         value={@percent}
         disabled={session.scenario.backtest is not none}
-        on.input={slide(:second_hump(group), value)}
+        on.input={slide(:second_hump(group, value))}
       />
     </Sliding>
   </div>

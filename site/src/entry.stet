@@ -59,20 +59,3 @@ pub fn with_entry(take scenario: Scenario, entry: Entry) -> Scenario {
 
   scenario
 }
-
-// The sliders' thumbs.
-pub type Thumb = rate | cutoff(Line) | second_hump(Group)
-
-// What letting go of a thumb at this value would enter.
-pub fn Thumb.entry(self, value: Int) -> Entry {
-  match self {
-    :rate => :fraud_rate(value)
-    :cutoff(line) => :cutoff(line, value)
-    :second_hump(group) => :second_hump(group, value)
-  }
-}
-
-pub fn with_slides(take scenario: Scenario, slides: Map<Thumb, Int>) -> Scenario {
-  for thumb, value in slides { scenario = with_entry(scenario, thumb.entry(value)) }
-  scenario
-}

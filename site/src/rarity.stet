@@ -20,8 +20,11 @@ pub const stops: List<FraudRate> = [
   1, 2, 3, 5, 7, 10, 15, 20, 30, 50, 70, 100, 150, 200, 300, 500, 800, 1000, 1500, 2000, 3000, 5000,
 ]
 
-pub fn nearest_stop(rate: FraudRate) -> Int {
-  var nearest = 0
+// A position on the slider.
+pub type Stop = Int where 0 <= it < stops.size
+
+pub fn nearest_stop(rate: FraudRate) -> Stop {
+  var nearest: Stop = 0
   for i, stop in stops {
     if (stop - rate).abs() < (stops[nearest] - rate).abs() { nearest = i }
   }

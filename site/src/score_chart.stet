@@ -73,9 +73,9 @@ view CutoffSlider() {
   fn slide_thumb() {
     shown = session.scenario.cutoffs
     if @range.low != shown.review_from {
-      session.slide(:cutoff(:review), @range.low)
+      session.slide(:cutoff(:review, @range.low))
     } else if @range.high != shown.decline_from {
-      session.slide(:cutoff(:decline), @range.high)
+      session.slide(:cutoff(:decline, @range.high))
     }
 
     show_cutoffs()

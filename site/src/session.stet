@@ -1,10 +1,11 @@
 // The scenario on the page, its history, and what follows from it.
 import extra/undo { History }
 import ./backtest { Backtest }
-import ./entry { Entry, Thumb, with_entry, with_slides }
+import ./entry { Entry, with_entry }
 import ./handles { Drag, Spot }
 import ./saving
 import ./scenario { Scenario, opening }
+import ./thumbs { Slide, Slides, Thumb, with_slides }
 
 // The scenario as the last finished move left it. Each step of the history is one entry.
 pub var settled = saving.load() else opening
@@ -12,7 +13,7 @@ var history = History<Scenario>.new()
 pub var is_saved = true
 
 // Moves that are under way are only laid over it, so no step can hold half of one.
-var slides = Map<Thumb, Int>()
+var slides = Slides()
 pub var drag: Drag? = none
 
 live undragged = with_slides(@settled, @slides)
@@ -54,15 +55,15 @@ pub fn use_backtest(pasted: Backtest) {
 }
 
 // Shows a thumb's latest value, until its slide is finished or dropped.
-pub fn slide(thumb: Thumb, value: Int) { @slides[thumb] = value }
+pub fn slide(latest: Slide) { @slides.set(latest) }
 
 pub fn finish_slides(thumbs: [Thumb]) {
   for thumb in thumbs {
-    if @slides.swap_remove(thumb) is some(value) { enter(thumb.entry(value)) }
+    if @slides.remove(thumb) is some(latest) { enter(latest.entry()) }
   }
 }
 
-pub fn drop_slides(thumbs: [Thumb]) { @slides.retain((thumb, _) => not thumbs.has(thumb)) }
+pub fn drop_slides(thumbs: [Thumb]) { @slides.drop(thumbs) }
 
 pub fn start_drag(started: Drag) {
   if @drag is none { @drag = started }
@@ -84,12 +85,12 @@ pub fn drop_drag() { @drag = none }
 
 pub fn step_back() {
   drop_drag()
-  finish_slides(@slides.keys())
+  finish_slides(@slides.thumbs())
   @history.undo(edit @settled)
 }
 
 pub fn step_forward() {
   drop_drag()
-  finish_slides(@slides.keys())
+  finish_slides(@slides.thumbs())
   @history.redo(edit @settled)
 }

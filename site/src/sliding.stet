@@ -1,6 +1,6 @@
 // How a slide ends, on any slider.
-import ./entry { Thumb }
 import ./session { drop_slides, finish_slides }
+import ./thumbs { Thumb }
 
 // Goes round a slider that has these thumbs. No one event will do: a key has only `change`, and a
 // thumb that's let go where it was has none, though a typed rate has gone to its stop. Once a touch

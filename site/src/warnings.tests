@@ -1,6 +1,6 @@
 import test_tabs { css, open_tab }
 import ./helpers { accuracy, fill_in, paste, ten_bands }
-import ./rarity
+import ./rarity { Stop }
 import ./shape { SecondPercent }
 
 with test_tabs
@@ -81,8 +81,6 @@ fn shown_share(figure: Str) -> (F64, Int) {
   lean = if share.starts_with("<") { -1 } else if share.starts_with(">") { 1 } else { 0 }
   (share.replace("<", "").replace(">", "").to_float() else panic("{figure} has no share"), lean)
 }
-
-type Stop = Int where 0 <= it < rarity.stops.size
 
 test "a flag's figures bear out its words at any rate" (
   unusual: SecondPercent,
