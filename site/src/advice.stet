@@ -26,7 +26,7 @@ fn staffing() -> Text {
 
 pub view Advice() {
   live advised = session.advised
-  live split = @advised.cutoffs.split_bands(session.scenario.bands())
+  live split = @advised.cutoffs.split_bands(session.distributions.spans)
   live frauds = session.everyone.fraud
 
   <section class="panel" id="advice">

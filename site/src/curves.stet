@@ -2,11 +2,11 @@
 import icons { Icon }
 import page
 import ./cutoffs { Decision, Line }
+import ./distributions { Distributions, Outline }
 import ./handles { Drag, Handle, Spot }
 import ./histogram { score_count }
 import ./plot
 import ./population { Group }
-import ./scenario { Scenario }
 import ./session
 import ./shape { Part }
 
@@ -14,29 +14,21 @@ import ./shape { Part }
 var pressed: Handle? = none
 
 // The share of a group at one score that reaches the top of the chart. Rarity has no say in it.
-live top = session.drag?.top else top_for(session.scenario)
+live top = session.drag?.top else top_for(session.distributions)
 
-fn top_for(scenario: Scenario) -> F64 {
+fn top_for(both: Distributions) -> F64 {
   var tallest = 0.04
-  for height in scenario.heights(:honest) + scenario.heights(:fraud) {
-    tallest = max(tallest, height)
-  }
+  for height in both.honest.heights + both.fraud.heights { tallest = max(tallest, height) }
 
   tallest * 1.2
 }
 
-fn outline(scenario: Scenario, group: Group, top_height: F64) -> Text {
-  heights = scenario.heights(group)
-  if scenario.backtest is none {
-    plot.line(heights, top_height)
+fn path_of(outline: Outline, top_height: F64) -> Text {
+  if outline.is_stepped {
+    plot.steps(outline.heights, top_height)
   } else {
-    plot.steps(heights, top_height)
+    plot.line(outline.heights, top_height)
   }
-}
-
-// The humps that are drawn, and can be dragged.
-fn parts(scenario: Scenario, group: Group) -> List<Part> {
-  if scenario.backtest is none { scenario.shape(group).parts() } else { [] }
 }
 
 fn spot_under(event: PointerEvent) -> Spot {
@@ -110,7 +102,7 @@ pub view Curves() {
     for line in Line.all { <AdvisedLine line={line}/> }
     for line in Line.all { <CutoffLine line={line}/> }
     for group in Group.all {
-      for part in parts(session.scenario, group) { <Peak group={group} part={part}/> }
+      for part in session.distributions.outline(group).parts { <Peak group={group} part={part}/> }
     }
   </div>
 }
@@ -118,12 +110,13 @@ pub view Curves() {
 // An empty `on.pointermove`, here and below, keeps the pointer followed outside the chart.
 view Curve(group: Group) {
   live shape = session.scenario.shape(group)
-  live path = outline(session.scenario, group, @top)
+  live outline = session.distributions.outline(group)
+  live path = path_of(@outline, @top)
 
   <g class="curve {group.name}">
     <path class="area" d={plot.area_under(@path)}/>
     <path class="line" d={@path}/>
-    for part in parts(session.scenario, group) {
+    for part in @outline.parts {
       <path
         class="part"
         d={plot.area_under(plot.line(@shape.heights_of(part), @top))}
@@ -141,7 +134,7 @@ view TrueSize() {
 
   <path
     class="true-size fraud"
-    d={plot.area_under(outline(session.scenario, :fraud, @top / @size))}
+    d={plot.area_under(path_of(session.distributions.fraud, @top / @size))}
   />
 }
 

@@ -1,9 +1,8 @@
 // Finds the ranges where a score doesn't mean what it seems to. They're looked for in the smooth
 // weights, so that rounding to whole cases can't invent one, and then confirmed in the counts.
 // The search goes a band at a time, and the two groups' weights may have different totals.
-import ./histogram { max_weight, score_count }
+import ./histogram { score_count }
 import ./population { Population }
-import ./scenario { Scenario }
 import ./spans { Span, cover_the_scores }
 
 pub type Flag =
@@ -166,16 +165,4 @@ fn worst_split(weights: Population, pool: Span, bands: [Span]) -> (Span, Span)? 
   })
 
   splits.max_by(((lower, higher)) => dent(weights, lower, higher))
-}
-
-// The chance that an applicant is a fraud, at each score. It's none where nobody is expected. It
-// takes the curves' own heights, since far out in two tails a ratio of weights is all rounding.
-pub fn fraud_chances(scenario: Scenario) -> List<F64?> {
-  (honest_heights, fraud_heights) = (scenario.heights(:honest), scenario.heights(:fraud))
-  List.filled_by(score_count, score => {
-    fraud = fraud_heights[score] * F64(scenario.frauds())
-    honest = honest_heights[score] * F64(scenario.applications - scenario.frauds())
-    is_expected = fraud + honest >= F64(scenario.applications) / F64(max_weight)
-    if is_expected { some(fraud / (fraud + honest)) } else { none }
-  })
 }

@@ -1,9 +1,14 @@
 import ./backtest { Backtest, Band, total }
 import ./helpers { Sketch, band, histogram_with, small_town, weights_of }
-import ./histogram { Amount, Cutoff, Score }
+import ./histogram { Amount, Cutoff, Score, max_weight }
 import ./scenario { Scenario, opening }
 import ./shape { Hump, Shape }
 import ./spans { single_scores }
+
+fn weights_and_people(scenario: Scenario) -> (Population, Population) {
+  both = scenario.distributions()
+  (both.weights, both.people)
+}
 
 fn flags_for(people: Population) -> List<Flag> {
   (honest, fraud) = (people.honest.scaled_to(max_weight), people.fraud.scaled_to(max_weight))
@@ -26,7 +31,8 @@ test "frauds that hide below the honest run backwards, even across empty scores"
 
 test "an orderly score isn't flagged when half of everyone is a fraud" {
   even = Scenario { ..opening, fraud_rate: 5000, applications: each(2, 30, 100_000) }
-  expect flags(even.weights(), even.population(), single_scores).is_empty()
+  (weights, people) = weights_and_people(even)
+  expect flags(weights, people, single_scores).is_empty()
 }
 
 // 100,000 applications, with these weights in billionths.
@@ -63,7 +69,7 @@ test "a dent is flagged from 0.05% of the chart, if a whole case shows it" {
 
 test "whatever is flagged is true of the counts" (drawn: Scenario) {
   scenario = Scenario { ..drawn, backtest: none }
-  (weights, people) = (scenario.weights(), scenario.population())
+  (weights, people) = weights_and_people(scenario)
   for flag in flags(weights, people, single_scores) {
     match flag {
       :mostly_honest(span) => {
@@ -146,7 +152,7 @@ fn backwards_by_hand(weights: Population, people: Population) -> List<Flag> {
 }
 
 fn expect_the_models_flags(scenario: Scenario) {
-  (weights, people) = (scenario.weights(), scenario.population())
+  (weights, people) = weights_and_people(scenario)
   found = flags(weights, people, single_scores)
   expect found.filter(flag => flag is :mostly_honest(_)) == mostly_honest_by_hand(weights, people)
   expect found.filter(flag => flag is :backwards(_, _)) == backwards_by_hand(weights, people)

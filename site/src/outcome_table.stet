@@ -27,7 +27,7 @@ pub view OutcomeTable() {
   }
 
   live table = data_table.table(@rows, it => it.decision, @columns)
-  live split = session.scenario.cutoffs.split_bands(session.scenario.bands())
+  live split = session.scenario.cutoffs.split_bands(session.distributions.spans)
 
   <section class="panel" id="outcomes">
     <header>

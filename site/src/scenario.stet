@@ -3,11 +3,11 @@ import json { Json }
 import ./backtest { Backtest }
 import ./cheapest { Desk }
 import ./cutoffs { Cutoffs }
-import ./histogram { Amount, Histogram, rounded_share }
-import ./population { Group, Population, Prices }
+import ./distributions { Distributions }
+import ./histogram { Amount, rounded_share }
+import ./population { Counts, Group, Population, Prices }
 import ./rarity { FraudRate }
 import ./shape { Hump, Shape }
-import ./spans { Span, cover_the_scores, single_scores }
 
 pub type Applications = Int where 1 <= it <= 10_000_000
 
@@ -55,36 +55,12 @@ pub fn Scenario.frauds(self) -> Amount {
   rounded_share(@applications, @fraud_rate, 10_000)
 }
 
-// The share of a group at each score.
-pub fn Scenario.heights(self, group: Group) -> List<F64> {
-  if @backtest is some(pasted) { pasted.heights(group) } else { @shape(group).heights() }
-}
-
-pub fn Scenario.bands(self) -> List<Span> {
-  claim cover_the_scores(result)
-
-  if @backtest is some(pasted) { pasted.spans() } else { single_scores }
-}
-
-// The two shapes, as if there were a billion people or more in each.
-pub fn Scenario.weights(self) -> Population {
-  if @backtest is some(pasted) {
-    return Population { honest: pasted.weights(:honest), fraud: pasted.weights(:fraud) }
-  }
-
-  Population { honest: @honest.weights(), fraud: @fraud.weights() }
-}
-
-fn Scenario.poured(self, group: Group, count: Amount) -> Histogram {
-  if @backtest is some(pasted) { return pasted.scaled_to(group, count) }
-  @shape(group).weights().scaled_to(count)
-}
-
-// Rarity only comes in here, where it sets how many cases are poured into each shape.
-pub fn Scenario.population(self) -> Population {
-  Population {
-    honest: @poured(:honest, @applications - @frauds()),
-    fraud: @poured(:fraud, @frauds()),
+// Only here do the figures and the charts choose between drawn curves and a back-test.
+pub fn Scenario.distributions(self) -> Distributions {
+  month = Counts { honest: @applications - @frauds(), fraud: @frauds() }
+  match @backtest {
+    some(pasted) => Distributions.pasted(pasted, month)
+    none => Distributions.drawn(@honest, @fraud, month)
   }
 }
 
@@ -93,5 +69,10 @@ pub fn Scenario.desk(self) -> Desk {
   claim terminates
   claim result.capacity == @reviewers * @caseload and result.prices == @prices
 
-  Desk { people: @population(), prices: @prices, capacity: @reviewers * @caseload }
+  @desk_for(@distributions().people)
+}
+
+// The same, for the page, which has already worked out the distributions.
+pub fn Scenario.desk_for(self, people: Population) -> Desk {
+  Desk { people, prices: @prices, capacity: @reviewers * @caseload }
 }

@@ -1,10 +1,9 @@
 import ./cheapest { Quote }
 import ./helpers { Sketch, histogram_with }
 import ./histogram { score_count }
-import ./population { Counts }
 
 test "the frauds are the nearest whole number to the rate" {
-  expect opening.population().everyone() == Counts { honest: 99_000, fraud: 1000 }
+  expect opening.distributions().people.everyone() == Counts { honest: 99_000, fraud: 1000 }
   expect Scenario { ..opening, applications: 149 }.frauds() == 1
   expect Scenario { ..opening, applications: 150 }.frauds() == 2
   expect Scenario { ..opening, applications: 1 }.frauds() == 0
@@ -93,7 +92,7 @@ test "below every cutoff, the cases are what the bell curves give" (drawn: Scena
     backtest: none,
   }
 
-  people = scenario.population()
+  people = scenario.distributions().people
   for (cases, curve) in [(people.honest, scenario.honest), (people.fraud, scenario.fraud)] {
     shares = shares_by_hand(curve)
     for cutoff in 0..=score_count {

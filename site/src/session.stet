@@ -24,8 +24,9 @@ pub live scenario = if @drag is some(held) {
   @undragged
 }
 
-pub live weights = @scenario.weights()
-pub live desk = @scenario.desk()
+pub live distributions = @scenario.distributions()
+pub live weights = @distributions.weights
+pub live desk = @scenario.desk_for(@distributions.people)
 pub live everyone = @desk.people.everyone()
 pub live outcome = @desk.people.outcome(@scenario.cutoffs)
 pub live advised = @desk.cheapest()

@@ -9,7 +9,7 @@ fn frauds_in_a_hundred(flagged: Counts) -> Int {
 }
 
 pub view Verdict() {
-  live ranking = tradeoff.ranking(session.weights, session.scenario.bands())
+  live ranking = tradeoff.ranking(session.weights, session.distributions.spans)
   live flagged = session.outcome.flagged
 
   <section id="verdict" aria-label="What the accuracy means">

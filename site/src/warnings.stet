@@ -3,7 +3,7 @@ import ./misleading { Flag }
 import ./session
 import ./wording { decimals_between, percent, scores }
 
-live flags = misleading.flags(session.weights, session.desk.people, session.scenario.bands())
+live flags = misleading.flags(session.weights, session.desk.people, session.distributions.spans)
 
 table title(flag: Flag) -> Str {
   :mostly_honest(_) => "Mostly honest"
@@ -14,7 +14,7 @@ fn heading(flag: Flag) -> Text { "{title(flag)}: {scores(flag.span())}" }
 
 // A column for each score, split between the frauds and the honest, with the flags below.
 pub view RiskStrip() {
-  live chances = misleading.fraud_chances(session.scenario)
+  live chances = session.distributions.fraud_chances()
 
   <p class="hint">"Who really has each score, given how rare fraud is"</p>
   <svg
