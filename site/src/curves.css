@@ -8,9 +8,11 @@ path { vector-effect: non-scaling-stroke; stroke-linejoin: round }
 .part { fill: transparent; cursor: move; stroke: var(--tone); stroke-dasharray: 2 4 }
 .true-size { fill: var(--tone); pointer-events: none }
 
-/* A cutoff or a peak is a clear box, which makes it easier to hit. Those boxes lie under every grip,
-   and the grips under every ring, so a press takes what shows. A `translate` or a `z-index` on a box
-   would carry its grip or ring into the box's own layer, so they're placed by margins. */
+/* A cutoff or a peak is a clear box, which makes it easier to hit. The grips and the rings share one
+   layer above all those boxes, so they stack as `back_to_front` in pressing.stet lists them, and a
+   press takes what shows. A `translate` or a `z-index` on a box would carry its grip or ring into the
+   box's own layer, so they're placed by margins. */
+.grip, .ring, .peak span { position: absolute; z-index: 2 }
 
 /* Each cutoff is grabbed mostly from its outer side, so both can be reached when they meet. */
 .cutoff { position: absolute; inset-block: 0; width: 18px; cursor: ew-resize; touch-action: none; margin-left: calc(-1 * var(--line)) }
@@ -18,7 +20,7 @@ path { vector-effect: non-scaling-stroke; stroke-linejoin: round }
 .cutoff.decline { --line: 5px; --grip: 26px }
 .cutoff::before { content: ""; position: absolute; inset-block: 0; left: calc(var(--line) - 1px); border-left: 2px solid var(--tone) }
 .grip {
-  position: absolute; z-index: 1; top: var(--grip); left: var(--line); translate: -50%;
+  top: var(--grip); left: var(--line); translate: -50%;
   display: grid; place-items: center; width: 30px; height: 22px; border-radius: 11px;
   background: var(--tone); color: var(--sheet);
 }
@@ -34,6 +36,6 @@ path { vector-effect: non-scaling-stroke; stroke-linejoin: round }
 }
 
 .peak { position: absolute; width: 32px; height: 32px; margin: 0 0 -16px -16px; border-radius: 50%; cursor: move; touch-action: none }
-.ring { position: absolute; z-index: 2; inset: 7px; border: 3px solid var(--tone); border-radius: 50%; background: var(--sheet) }
+.ring { inset: 7px; border: 3px solid var(--tone); border-radius: 50%; background: var(--sheet) }
 .peak:hover .ring, .cutoff:hover .grip { box-shadow: 0 0 0 5px color-mix(in srgb, var(--tone) 25%, transparent) }
-.peak span { position: absolute; z-index: 2; bottom: 26px; left: 50%; translate: -50%; font-size: 0.8rem; font-weight: 600; white-space: nowrap; color: var(--tone-text); pointer-events: none }
+.peak span { bottom: 26px; left: 50%; translate: -50%; font-size: 0.8rem; font-weight: 600; white-space: nowrap; color: var(--tone-text); pointer-events: none }

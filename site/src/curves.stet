@@ -1,17 +1,15 @@
-// The drawing in the score chart, whose curves and cutoffs can be dragged.
+// The drawing in the score chart, whose curves and cutoffs can be dragged. pressing.stet decides
+// which of them a press takes.
 import icons { Icon }
-import page
 import ./cutoffs { Decision, Line }
 import ./distributions { Distributions, Outline }
-import ./handles { Drag, Handle, Spot }
+import ./handles { Handle }
 import ./histogram { score_count }
 import ./plot
 import ./population { Group }
+import ./pressing { knob_id, note_sent_to }
 import ./session
 import ./shape { Part }
-
-// A handle notes here that it was pressed. The event then bubbles to the plot, which knows where.
-var pressed: Handle? = none
 
 // The share of a group at one score that reaches the top of the chart. Rarity has no say in it.
 live top = session.drag?.top else top_for(session.distributions)
@@ -31,58 +29,12 @@ fn path_of(outline: Outline, top_height: F64) -> Text {
   }
 }
 
-fn spot_under(event: PointerEvent) -> Spot {
-  Spot { x: 100.0 * event.x / event.width, height: @top * (1.0 - event.y / event.height) }
-}
-
-// The grips and the rings, as they're drawn from back to front.
-const knobs: List<Handle> = [
-  :cutoff(:review),
-  :cutoff(:decline),
-  :peak(:honest, :main),
-  :peak(:honest, :second),
-  :peak(:fraud, :main),
-  :peak(:fraud, :second),
-]
-
-fn knob_id(handle: Handle) -> HtmlName {
-  match handle {
-    :cutoff(line) => "grip-{line.name}"
-    :peak(group, part) => "ring-{group.name}-{part.name}"
-  }
-}
-
-// A knob's ends are half circles.
-fn is_on_knob(event: PointerEvent, handle: Handle) -> Bool {
-  box = page.rect("#{knob_id(handle)}") else return false
-  radius = box.height / 2.0
-  x = max((event.client_x - (box.x + box.width / 2.0)).abs() - (box.width / 2.0 - radius), 0.0)
-  y = event.client_y - (box.y + radius)
-  x * x + y * y <= radius * radius
-}
-
-// A browser may send a touch to a neighbor of what's under it, so the knobs are measured first.
-fn start_drag(event: PointerEvent) {
-  nearby = @pressed.take()
-  handle = knobs.last_where(knob => is_on_knob(event, knob)) else nearby else return
-  if event.button != 0 { return }
-  (pointer, before) = (spot_under(event), session.scenario)
-  session.start_drag(Drag {
-    handle,
-    pointer_id: event.id,
-    pressed_at: pointer,
-    pointer,
-    before,
-    top: @top,
-  })
-}
-
 pub view Curves() {
   <div
     id="plot"
     class="plot"
-    on.pointerdown={start_drag(event)}
-    on.pointermove={session.continue_drag(event.id, spot_under(event))}
+    on.pointerdown={pressing.press(event, @top)}
+    on.pointermove={session.continue_drag(event.id, pressing.spot_under(event, @top))}
     on.pointerup={session.finish_drag(event.id)}
     on.pointercancel={session.cancel_drag(event.id)}
   >
@@ -100,9 +52,11 @@ pub view Curves() {
       <TrueSize/>
     </svg>
     for line in Line.all { <AdvisedLine line={line}/> }
-    for line in Line.all { <CutoffLine line={line}/> }
-    for group in Group.all {
-      for part in session.distributions.outline(group).parts { <Peak group={group} part={part}/> }
+    for handle in pressing.back_to_front key knob_id(handle) {
+      match handle {
+        :cutoff(line) => <CutoffLine line={line}/>
+        :peak(group, part) => <Peak group={group} part={part}/>
+      }
     }
   </div>
 }
@@ -120,7 +74,7 @@ view Curve(group: Group) {
       <path
         class="part"
         d={plot.area_under(plot.line(@shape.heights_of(part), @top))}
-        on.pointerdown={@pressed = :peak(group, part)}
+        on.pointerdown={note_sent_to(:peak(group, part))}
         on.pointermove={}
       />
     }
@@ -160,7 +114,7 @@ view CutoffLine(line: Line) {
   <div
     class="cutoff {line.name}"
     style.left="{session.scenario.cutoffs.at(line)}%"
-    on.pointerdown={@pressed = :cutoff(line)}
+    on.pointerdown={note_sent_to(:cutoff(line))}
     on.pointermove={}
   >
     <span class="grip" id={knob_id(:cutoff(line))}><Icon name={icons.chevrons_left_right}/></span>
@@ -188,7 +142,7 @@ view Peak(group: Group, part: Part) {
     aria-valuetext="Score {@hump.center}, spread {@hump.spread / 10}.{@hump.spread % 10}"
     style.left="{@spot.x}%"
     style.bottom="{100.0 * min(@spot.height / @top, 1.0)}%"
-    on.pointerdown={@pressed = :peak(group, part)}
+    on.pointerdown={note_sent_to(:peak(group, part))}
     on.pointermove={}
     on.keydown={nudge(event)}
   >

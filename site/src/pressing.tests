@@ -1,10 +1,10 @@
-// Which handle a press takes hold of.
 import json
 import random
 import test_tabs { BrowserTab, css }
 import ./gestures { Point, Pointer, drag, middle, open_window }
 import ./helpers { accuracy, cost, hump, opening_zones, saved, zones }
-import ./scenario { opening }
+import ./scenario { Scenario, opening }
+import ./shape { Hump }
 
 with test_tabs
 
@@ -86,7 +86,7 @@ fn Knob.distance(self, point: Point) -> F64 {
   (across * across + down * down).sqrt() - @height / 2.0
 }
 
-// From back to front: the grips, and then the rings.
+// From back to front, as README.md has it: the grips, and then the rings.
 fn knobs(tab: BrowserTab, scenario: Scenario) -> List<Knob> {
   var all = List<Knob>()
   for line in Line.all {
