@@ -6,7 +6,7 @@ import ./backtest { Backtest, edges_are_nearest, total }
 import ./cheapest { Desk }
 import ./cutoffs { Cutoffs, Decision }
 import ./histogram { Histogram, has_shape }
-import ./outcome_rows { costs_per_thousand, outcome_rows, people_per_thousand, rows_per_thousand }
+import ./outcome_rows { outcome_rows, rows_per_thousand, tally_per_thousand }
 import ./population { Group, cases_given, outcome_counts_each_score }
 import ./rarity { FraudRate }
 import ./rounding { miss }
@@ -64,9 +64,10 @@ pub proof fn rows_per_thousand_are_near(scenario: Scenario, decision: Decision) 
   spec outcome = desk.people.outcome(scenario.cutoffs)
   spec month = outcome.counts(decision)
   spec row = rows_per_thousand(desk, scenario.cutoffs)[Int(decision)]
-  spec honest = people_per_thousand(outcome, applications)[Int(decision)]
-  spec fraud = people_per_thousand(outcome, applications)[Int(decision) + 3]
-  spec cost = costs_per_thousand(outcome, desk.prices, applications)[Int(decision)]
+  spec tally = tally_per_thousand(desk, scenario.cutoffs)
+  spec honest = tally.honest.at(decision)
+  spec fraud = tally.fraud.at(decision)
+  spec cost = tally.cost.at(decision)
   claim row.decision == decision.label and row.shows(honest, fraud) and row.costs(cost)
   claim miss(honest, month.honest, applications) < applications
   claim miss(fraud, month.fraud, applications) < applications
@@ -80,11 +81,10 @@ pub proof fn the_table_per_thousand_totals_a_thousand(scenario: Scenario) {
   spec applications = scenario.applications
   spec outcome = desk.people.outcome(scenario.cutoffs)
   spec rows = rows_per_thousand(desk, scenario.cutoffs)
-  spec people = people_per_thousand(outcome, applications)
-  spec costs = costs_per_thousand(outcome, desk.prices, applications)
-  spec honest = people[0] + people[1] + people[2]
-  spec fraud = people[3] + people[4] + people[5]
-  spec cost = costs[0] + costs[1] + costs[2]
+  spec tally = tally_per_thousand(desk, scenario.cutoffs)
+  spec honest = tally.honest.accept + tally.honest.review + tally.honest.decline
+  spec fraud = tally.fraud.accept + tally.fraud.review + tally.fraud.decline
+  spec cost = tally.cost.accept + tally.cost.review + tally.cost.decline
   claim rows.size == 4 and rows[3].decision == "All"
   claim rows[3].shows(honest, fraud) and rows[3].costs(cost)
   claim honest + fraud == 1000
