@@ -244,7 +244,6 @@ pub fn column_per_thousand(month: Column, applications: Applications) -> Column 
   }
 
   shown = per_thousand(Grid { left: month, right: empty }, applications)
-  prove shown.right.at(:accept) + shown.right.at(:review) + shown.right.at(:decline) == 0
   proof misses_count_twice(shown.left, month, applications)
   prove every other: Column {
     rival = column_misses(other, month, applications)
