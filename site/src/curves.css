@@ -8,10 +8,10 @@ path { vector-effect: non-scaling-stroke; stroke-linejoin: round }
 .part { fill: transparent; cursor: move; stroke: var(--tone); stroke-dasharray: 2 4 }
 .true-size { fill: var(--tone); pointer-events: none }
 
-/* A cutoff or a peak is a clear box, which makes it easier to hit. The grips and the rings share one
-   layer above all those boxes, so they stack as `back_to_front` in pressing.stet lists them, and a
-   press takes what shows. A `translate` or a `z-index` on a box would carry its grip or ring into the
-   box's own layer, so they're placed by margins. */
+/* A cutoff or a peak is a clear box, which makes it easier to hit. The grips and the rings share
+   one layer above all those boxes, so they stack as `back_to_front` in pressing.stet lists them,
+   and a press takes what shows. A `translate` or a `z-index` on a box would carry its grip or ring
+   into the box's own layer, so they're placed by margins. */
 .grip, .ring, .peak span { position: absolute; z-index: 2 }
 
 /* Each cutoff is grabbed mostly from its outer side, so both can be reached when they meet. */

@@ -29,6 +29,7 @@ pub fn Column.fits_a_month(self) -> Bool {
   @accept <= max_figure and @review <= max_figure and @decline <= max_figure
 }
 
+// A grid that can be rounded without overflow.
 pub type Month = Grid where it.left.fits_a_month() and it.right.fits_a_month()
 
 // How far a figure is from its exact value per 1,000, times the applications.
